@@ -1,0 +1,26 @@
+// The researcher's routes.
+import error
+import json { Json }
+import server/http { Created, Reply, Request, Response, SignedIn }
+import server/verbs { Verbs }
+import ./state { database, FileName }
+
+const max_file_bytes = 1 << 20
+
+pub fn add_routes(edit router: http.Router<Text>) {
+  router.with(http.Options { max_body: max_file_bytes }, group => {
+    group.write("POST /files", upload)
+  })
+}
+
+data Named is http.Query { name: FileName = "table.csv" }
+data Receipt is Json { id: Text, name: Text }
+
+fn upload(caller: SignedIn<Text>, request: Request, named: Named, body: http.Body) -> Response {
+  text: Text =
+    body.bytes.utf8() else fail error.bad_request("the file isn't UTF-8", code: "bad_table")
+  database.write(request, caller, (state, tx) => {
+    id = state.add_file(edit tx, named.name, Frozen.of(text))
+    Created(Receipt { id, name: named.name }).respond()
+  })
+}
