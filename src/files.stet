@@ -1,8 +1,9 @@
 // The researcher's routes.
 import error
 import json { Json }
-import server/http { Created, Reply, Request, Response, SignedIn }
+import server/http { Created, Reply, Request, Response }
 import server/verbs { Verbs }
+import ./roles { Researcher }
 import ./state { database, FileName }
 
 const max_file_bytes = 1 << 20
@@ -16,10 +17,10 @@ pub fn add_routes(edit router: http.Router<Text>) {
 data Named is http.Query { name: FileName = "table.csv" }
 data Receipt is Json { id: Text, name: Text }
 
-fn upload(caller: SignedIn<Text>, request: Request, named: Named, body: http.Body) -> Response {
+fn upload(by: Researcher, request: Request, named: Named, body: http.Body) -> Response {
   text: Text =
     body.bytes.utf8() else fail error.bad_request("the file isn't UTF-8", code: "bad_table")
-  database.write(request, caller, (state, tx) => {
+  database.write(request, by.caller, (state, tx) => {
     id = state.add_file(edit tx, named.name, Frozen.of(text))
     Created(Receipt { id, name: named.name }).respond()
   })

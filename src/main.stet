@@ -10,11 +10,14 @@ import server/http
 import server/members
 import server/saved_state
 import ./accounts
+import ./board
 import ./files
+import ./roles { Role }
 import ./state { database }
 
 fn add_routes(edit router: http.Router<Text>) {
   accounts.add_routes(edit router)
+  board.add_routes(edit router)
   files.add_routes(edit router)
   router.health("/healthz", () => true)
 }
@@ -27,11 +30,12 @@ fn main() {
   system.private_file_modes()  // so that this machine's other users can't read what it saves
   host = settings.host("HOST") else "127.0.0.1"
   port = settings.port("PORT") else 8080
-  http_config = http.Config { max_body: 65_536, logged_params: ["id"] }
+  http_config = http.Config { max_body: 65_536, staff_role: Role.chair.rank, logged_params: ["id"] }
 
   // Check the settings first, since opening the data may upgrade it, and that can't be undone.
   http_config.validate(host)
   with saved_state.Store = database.open() {
+    members.add_admin_from_env("CHAIR_NAME", "CHAIR_PASSWORD", database, role: Role.chair.rank)
     cores.each(config.core_count(port), _ => {
       http.serve(
         host,

@@ -1,0 +1,40 @@
+// The routes by which the chair runs the board.
+import error
+import json { Json }
+import server/http { Request, Response }
+import server/members
+import server/verbs { Verbs }
+import ./paging { Paging }
+import ./roles { Chair, Role }
+import ./state { database }
+
+pub fn add_routes(edit router: http.Router<Text>) {
+  router.read("GET /members", list_members)
+  router.write("PUT /members/:id/role", set_role)
+}
+
+data MemberView is Json { id: Text, name: Text, role: Role }
+data MemberList is Json { members: List<MemberView>, next: Text? }
+
+fn list_members(_: Chair, paging: Paging) -> MemberList {
+  page = database.members().list(paging.from, paging.limit)
+  views = page.items.map(member => {
+    MemberView { id: member.id, name: member.name, role: Role.of_rank(member.role) }
+  })
+
+  MemberList { members: views, next: page.next }
+}
+
+data NewRole is Json { role: Role }
+
+fn set_role(chair: Chair, request: Request, id: Str, new: NewRole) -> Response {
+  // No chair can change another's role, so this couldn't be undone.
+  if new.role == :chair {
+    fail error.forbidden("only the server's operator can add a chair")
+  }
+
+  database.write(request, chair, (_, tx) => {
+    members.set_role(edit tx, id, new.role.rank, members.as_staff(chair), database)
+    http.empty(204)
+  })
+}
