@@ -3,6 +3,7 @@ import error
 import json { Json }
 import server/http { Created, Reply, Request, Response }
 import server/verbs { Verbs }
+import ./count_table
 import ./roles { Researcher }
 import ./state { database, FileName }
 
@@ -20,6 +21,7 @@ data Receipt is Json { id: Text, name: Text }
 fn upload(by: Researcher, request: Request, named: Named, body: http.Body) -> Response {
   text: Text =
     body.bytes.utf8() else fail error.bad_request("the file isn't UTF-8", code: "bad_table")
+  _ = request.compute(() => count_table.parse(text).size)
   database.write(request, by.caller, (state, tx) => {
     id = state.add_file(edit tx, named.name, Frozen.of(text))
     Created(Receipt { id, name: named.name }).respond()

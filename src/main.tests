@@ -75,3 +75,11 @@ test "an upload needs an account, a plain name and text" {
     expect ann.call_with_bytes("POST", "/files", [0xff]).status() == 400
   })
 }
+
+test "a file that isn't a count table is refused, with the line at fault" {
+  with_server(() => {
+    refused = upload(researcher("ann"), "A,0,15,40\nA,16,,few")
+    expect refused.status() == 400 and refused.text_at("error") == "bad_table"
+    expect refused.text_at("message") == "line 3: count must be a whole number from 0"
+  })
+}

@@ -11,7 +11,8 @@ pub type Threshold = Int where it >= 2
 
 // How many people live in any of the areas and are from `age_from` to `age_to` years old, both
 // included. The areas' codes are in order, so that two rows can be compared in one pass.
-pub data Row { areas: List<Text>, age_from: Age, age_to: Age, count: Count }
+// `line` is where the row is in its file.
+pub data Row { line: Size, areas: List<Text>, age_from: Age, age_to: Age, count: Count }
   where areas.size > 0
     and age_from <= age_to
     and every i in 1..areas.size { areas[i - 1] < areas[i] }

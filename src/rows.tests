@@ -1,5 +1,5 @@
 fn row(areas: Str, age_from: Age, age_to: Age, count: Count) -> Row {
-  Row { areas: areas.split(';').map(area => Text(area)), age_from, age_to, count }
+  Row { line: 2, areas: areas.split(';').map(area => Text(area)), age_from, age_to, count }
 }
 
 test "a count is small from 1 to just under the threshold" {

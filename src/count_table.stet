@@ -1,0 +1,75 @@
+// Reads a count table from CSV. The file leaves untouched, so anything that the checks wouldn't
+// cover, such as an extra column, is refused and not skipped.
+import csv
+import error
+import ./rows { Age, Count, Row, oldest_age }
+
+pub const max_rows = 10_000
+
+const columns: List<Text> = ["areas", "age_from", "age_to", "count"]
+const max_area_bytes = 64
+const area_bytes = ascii_set_where(c => c is 'A'..='Z' | '0'..='9' | '-' | '_')
+
+// Fails with 400 and the line at fault. The message is logged, so it never quotes the file.
+pub fn parse(text: Str) -> List<Row> {
+  var reader = csv.reader(text, ','), table = List<Row>()
+  reader.max_cells = columns.size
+  if not next_line(edit reader) or reader.row != columns {
+    fail bad_table(reader.line, "the header must be areas,age_from,age_to,count")
+  }
+
+  while next_line(edit reader) {
+    if table.size == max_rows {
+      fail bad_table(reader.line, "a table may have {max_rows} rows")
+    }
+
+    table.push(parse_row(reader.row, reader.line))
+  }
+
+  if table.is_empty() { fail bad_table(reader.line, "the table has no rows") }
+  table
+}
+
+fn next_line(edit reader: csv.Reader) -> Bool {
+  reader.next() catch e { fail bad_table(e.line, e.kind.message()) }
+}
+
+fn parse_row(cells: [Text], line: Size) -> Row {
+  [areas_cell, from_cell, to_cell, count_cell] =
+    cells else fail bad_table(line, "a row must have 4 cells")
+  areas = parse_areas(areas_cell) else fail bad_table(
+    line,
+    "areas must be codes of 1 to {max_area_bytes} letters, digits, - or _, with ; between them",
+  )
+
+  age_from = parse_age(from_cell) else fail bad_table(line, "age_from must be 0 to {oldest_age}")
+  age_to: Age = if to_cell.is_blank() {
+    oldest_age
+  } else {
+    parse_age(to_cell) else fail bad_table(line, "age_to must be 0 to {oldest_age}, or blank")
+  }
+
+  if age_from > age_to { fail bad_table(line, "age_from can't be over age_to") }
+  count = parse_count(count_cell) else fail bad_table(line, "count must be a whole number from 0")
+  Row { line, areas, age_from, age_to, count }
+}
+
+// Case, order, repeats and spaces don't matter, or a pair could be hidden by spelling it two ways.
+fn parse_areas(cell: Str) -> List<Text>? {
+  var areas = cell.split(';').map(code => code.trim().upper_ascii())
+  if areas.is_empty() or not areas.all(code => is_area_code(code)) { return none }
+  areas.sort()
+  areas.dedup()
+  areas
+}
+
+fn is_area_code(code: Str) -> Bool {
+  1 <= code.size <= max_area_bytes and code.bytes.all(byte => area_bytes.has(byte))
+}
+
+fn parse_age(cell: Str) -> Age? { Age.of(try cell.trim().to_u64()) }
+fn parse_count(cell: Str) -> Count? { Count.of(try cell.trim().to_u64()) }
+
+fn bad_table(line: Size, problem: error.Sentence) -> error.Error {
+  error.bad_request("line {line}: {problem}", code: "bad_table")
+}
