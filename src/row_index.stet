@@ -1,0 +1,85 @@
+// Finds the rows of one table that reveal a small group together with a given row, without trying
+// them all. It relies on one fact: the outer row of a nested pair has the inner row's first area.
+import ./rows { Row, Threshold, is_revealing }
+
+// Positions in `rows`, by area.
+type Positions = Map<Text, List<Size>>
+
+pub type RowIndex { pub readonly rows: List<Row>, by_area: Positions, by_first_area: Positions }
+  claim are_under(@by_area, @rows.size) and are_under(@by_first_area, @rows.size)
+  claim every at in 0..@rows.size { is_listed(@by_first_area, @rows[at].areas[0], at) }
+  claim every at in 0..@rows.size {
+    every area in @rows[at].areas { is_listed(@by_area, area, at) }
+  }
+
+spec fn is_listed(positions: Positions, area: Text, at: Int) -> Bool {
+  positions.get(area) is some(listed) and any other in listed { other == at }
+}
+
+spec fn are_under(positions: Positions, size: Int) -> Bool {
+  every _, listed in positions {
+    every at in listed { at < size }
+  }
+}
+
+pub fn RowIndex.new(take rows: List<Row>) -> RowIndex {
+  claim result.rows == old rows
+
+  var by_area = Positions(), by_first_area = Positions()
+  for at, row in rows {
+    invariant are_under(by_area, rows.size) and are_under(by_first_area, rows.size)
+    invariant every i in 0..at { is_listed(by_first_area, rows[i].areas[0], i) }
+    invariant every i in 0..at {
+      every area in rows[i].areas { is_listed(by_area, area, i) }
+    }
+
+    list_under(edit by_area, row.areas, at)
+    list_under(edit by_first_area, row.areas[..1], at)
+  }
+
+  RowIndex { rows, by_area, by_first_area }
+}
+
+fn list_under(edit positions: Positions, areas: [Text], at: Size) {
+  claim every area: Text {
+    every other: Int {
+      is_listed(positions, area, other)
+        == (is_listed(old positions, area, other) or (other == at and areas.has(area)))
+    }
+  }
+
+  for area in areas { positions.get_or_insert(area, []).push(at) }
+}
+
+// The positions of the rows from which `inner` can be subtracted to leave a small group.
+pub fn RowIndex.outer_rows(self, inner: Row, threshold: Threshold) -> List<Size> {
+  claim every at in result { at < @rows.size }
+  claim every at in 0..@rows.size { result.has(at) == is_revealing(@rows[at], inner, threshold) }
+
+  candidates = @by_area.get(inner.areas[0]) else return []
+  candidates.filter(at => @rows[at].reveals_with(inner, threshold))
+}
+
+// The positions of the rows that can be subtracted from `outer` to leave a small group.
+pub fn RowIndex.inner_rows(self, outer: Row, threshold: Threshold) -> List<Size> {
+  claim every at in result { at < @rows.size }
+  claim every at in 0..@rows.size { result.has(at) == is_revealing(outer, @rows[at], threshold) }
+
+  var found = List<Size>()
+  for done, area in outer.areas {
+    invariant every at in found {
+      at < @rows.size and is_revealing(outer, @rows[at], threshold)
+    }
+
+    invariant every at in 0..@rows.size {
+      if is_revealing(outer, @rows[at], threshold) and outer.areas[..done].has(@rows[at].areas[0]) {
+        found.has(at)
+      }
+    }
+
+    candidates = @by_first_area.get(area) else continue
+    found.append(candidates.filter(at => outer.reveals_with(@rows[at], threshold)))
+  }
+
+  found
+}
