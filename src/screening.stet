@@ -1,0 +1,225 @@
+// Checks one file: its own rows, and then those against each release in turn.
+import ./findings { Finding, Findings, Place }
+import ./row_index { RowIndex }
+import ./rows { Row, Threshold, is_revealing, is_small_group }
+
+pub type Table = Frozen<List<Row>>
+
+// `releases` are the ones that the file has been checked against so far.
+pub type Screening {
+  pub readonly rows: Table,
+  pub readonly threshold: Threshold,
+  pub readonly releases: List<Table>,
+  pub readonly findings: Findings,
+}
+  // Everything that the spec says to flag is flagged, and nothing else is.
+  claim every finding: Finding {
+    @findings.all.has(finding) == should_flag(finding, @rows.value, @releases, @threshold)
+  }
+
+pub spec fn should_flag(finding: Finding, own: [Row], releases: [Table], threshold: Int) -> Bool {
+  match finding {
+    :small_count(at) => own.get(at) is some(row) and is_small_group(row.count, threshold)
+    :small_difference(outer, inner) => (outer.table == 0 or inner.table == 0)
+      and row_in(own, releases, outer) is some(outer_row)
+      and row_in(own, releases, inner) is some(inner_row)
+      and is_revealing(outer_row, inner_row, threshold)
+  }
+}
+
+spec fn row_in(own: [Row], releases: [Table], place: Place) -> Row? {
+  if place.table == 0 {
+    own.get(place.at)
+  } else {
+    (try releases.get(place.table - 1)).value.get(place.at)
+  }
+}
+
+// Checks the file by itself. `skip` and `limit` choose the page of findings to keep.
+pub fn Screening.new(
+  rows: Table,
+  threshold: Threshold,
+  skip: Size = 0,
+  limit: Size = 0,
+) -> Screening {
+  claim result.rows == rows and result.threshold == threshold and result.releases.is_empty()
+
+  var findings = Findings(skip, limit)
+  for at, row in rows.value {
+    invariant every finding: Finding {
+      findings.all.has(finding)
+        == (finding is :small_count(i)
+          and i < at
+          and is_small_group(rows.value[i].count, threshold))
+    }
+
+    if row.is_small(threshold) { findings.add(:small_count(at)) }
+  }
+
+  add_outer_rows(edit findings, RowIndex(rows.value), rows.value, 0, threshold)
+  Screening { rows, threshold, releases: [], findings }
+}
+
+// Checks the file against those of `releases` that it hasn't been checked against yet.
+pub fn Screening.catch_up(edit self, releases: [Table]) {
+  require releases.starts_with(@releases)
+  claim @releases == releases and @rows == old @rows and @threshold == old @threshold
+
+  if releases.size == @releases.size { return }
+  index = RowIndex(@rows.value)
+  for at in @releases.size..releases.size {
+    invariant @releases == releases[..at]
+
+    @add_release(index, releases[at])
+  }
+}
+
+fn Screening.add_release(edit self, index: RowIndex, release: Table) {
+  proved require index.rows == @rows.value
+  claim @releases == old @releases + [release]
+    and @rows == old @rows
+    and @threshold == old @threshold
+
+  @releases.push(release)
+  add_outer_rows(edit @findings, index, release.value, @releases.size, @threshold)
+  add_inner_rows(edit @findings, index, release.value, @releases.size, @threshold)
+}
+
+// What the people in the census rely on, whatever the findings are: no row of the file counts a
+// small group, and nor does what's left of one row when another is taken from it.
+pub spec fn is_safe(own: [Row], releases: [Table], threshold: Int) -> Bool {
+  every row in own {
+    not is_small_group(row.count, threshold)
+      and every other in own { not is_revealing(row, other, threshold) }
+      and every release in releases {
+        every other in release.value {
+          not is_revealing(row, other, threshold) and not is_revealing(other, row, threshold)
+        }
+      }
+  }
+}
+
+pub fn Screening.is_flagged(self) -> Bool {
+  claim result == not is_safe(@rows.value, @releases, @threshold)
+
+  prove if @findings.total > 0 {
+    should_flag(@findings.all[0], @rows.value, @releases, @threshold)
+  }
+
+  prove every i in 0..@rows.value.size {
+    if is_small_group(@rows.value[i].count, @threshold) { @findings.all.has(:small_count(i)) }
+  }
+
+  prove every i in 0..@rows.value.size {
+    every j in 0..@rows.value.size {
+      if is_revealing(@rows.value[i], @rows.value[j], @threshold) {
+        has_pair(@findings.all, 0, i, 0, j)
+      }
+    }
+  }
+
+  prove every i in 0..@rows.value.size {
+    every n in 0..@releases.size {
+      every j in 0..@releases[n].value.size {
+        (not is_revealing(@rows.value[i], @releases[n].value[j], @threshold)
+            or has_pair(@findings.all, 0, i, n + 1, j))
+          and (not is_revealing(@releases[n].value[j], @rows.value[i], @threshold)
+            or has_pair(@findings.all, n + 1, j, 0, i))
+      }
+    }
+  }
+
+  @findings.total > 0
+}
+
+// Flags each pair whose outer row is in the file, and whose inner row is one of `others`, which are
+// the rows of `table`.
+fn add_outer_rows(
+  edit findings: Findings,
+  file: RowIndex,
+  others: [Row],
+  table: Size,
+  threshold: Threshold,
+) {
+  claim every finding: Finding {
+    findings.all.has(finding)
+      == ((old findings).all.has(finding)
+        or is_pair(finding, 0, file.rows, table, others, threshold))
+  }
+
+  for other, row in others {
+    invariant every finding: Finding {
+      findings.all.has(finding)
+        == ((old findings).all.has(finding)
+          or is_pair(finding, 0, file.rows, table, others[..other], threshold))
+    }
+
+    spec earlier = findings.all
+    partners = file.outer_rows(row, threshold)
+    for done, own in partners {
+      invariant every finding: Finding {
+        findings.all.has(finding)
+          == (earlier.has(finding)
+            or (finding is :small_difference(outer, inner)
+              and outer.table == 0
+              and partners[..done].has(outer.at)
+              and inner.table == table
+              and inner.at == other))
+      }
+
+      findings.add(:small_difference(Place { table: 0, at: own }, Place { table, at: other }))
+    }
+  }
+}
+
+// The same, for each pair whose inner row is in the file.
+fn add_inner_rows(
+  edit findings: Findings,
+  file: RowIndex,
+  others: [Row],
+  table: Size,
+  threshold: Threshold,
+) {
+  claim every finding: Finding {
+    findings.all.has(finding)
+      == ((old findings).all.has(finding)
+        or is_pair(finding, table, others, 0, file.rows, threshold))
+  }
+
+  for other, row in others {
+    for own in file.inner_rows(row, threshold) {
+      findings.add(:small_difference(Place { table, at: other }, Place { table: 0, at: own }))
+    }
+  }
+}
+
+spec fn is_pair(
+  finding: Finding,
+  outer_table: Int,
+  outer_rows: [Row],
+  inner_table: Int,
+  inner_rows: [Row],
+  threshold: Int,
+) -> Bool {
+  finding is :small_difference(outer, inner)
+    and outer.table == outer_table
+    and outer.at < outer_rows.size
+    and inner.table == inner_table
+    and inner.at < inner_rows.size
+    and is_revealing(outer_rows[outer.at], inner_rows[inner.at], threshold)
+}
+
+spec fn has_pair(
+  all: [Finding],
+  outer_table: Size,
+  outer: Size,
+  inner_table: Size,
+  inner: Size,
+) -> Bool {
+  all.has(
+    :small_difference(
+      Place { table: outer_table, at: outer },
+      Place { table: inner_table, at: inner },
+    )
+  )
+}
