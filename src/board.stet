@@ -5,12 +5,15 @@ import server/http { Request, Response }
 import server/members
 import server/verbs { Verbs }
 import ./paging { Paging }
-import ./roles { Chair, Role }
+import ./roles { Chair, Researcher, Role }
+import ./rows { Threshold }
 import ./state { database }
 
 pub fn add_routes(edit router: http.Router<Text>) {
   router.read("GET /members", list_members)
   router.write("PUT /members/:id/role", set_role)
+  router.read("GET /threshold", show_threshold)
+  router.write("PUT /threshold", set_threshold)
 }
 
 data MemberView is Json { id: Text, name: Text, role: Role }
@@ -36,5 +39,17 @@ fn set_role(chair: Chair, request: Request, id: Str, new: NewRole) -> Response {
   database.write(request, chair, (_, tx) => {
     members.set_role(edit tx, id, new.role.rank, members.as_staff(chair), database)
     http.empty(204)
+  })
+}
+
+data Policy is Json { threshold: Threshold }
+
+fn show_threshold(_: Researcher) -> Policy { Policy { threshold: database.state().threshold } }
+
+fn set_threshold(chair: Chair, request: Request, policy: Policy) -> Response {
+  database.write(request, chair, (state, tx) => {
+    state.threshold = policy.threshold
+    tx.log_after_commit("the threshold is now {policy.threshold}")
+    http.json_of(200, policy)
   })
 }

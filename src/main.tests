@@ -27,6 +27,7 @@ fn admit(name: Str, role: Role) -> (TestClient, Text) {
 }
 
 fn researcher(name: Str) -> TestClient { admit(name, :researcher).0 }
+fn reviewer(name: Str) -> TestClient { admit(name, :reviewer).0 }
 
 fn csv_of(rows: Str) -> Text { "areas,age_from,age_to,count\n{rows}\n" }
 
@@ -53,6 +54,21 @@ test "only the chair sees members and gives roles, and can't add a chair" {
     expect set_role(rex, id, :reviewer).status() == 403
     expect set_role(log_in("chair"), id, :chair).status() == 403
     expect set_role(log_in("chair"), "nobody", :reviewer).status() == 404
+  })
+}
+
+fn set_threshold(client: TestClient, threshold: Int) -> Reply {
+  client.put("/threshold", json.object().put("threshold", threshold).finish())
+}
+
+test "the threshold is 10 until the chair changes it, and can't be turned off" {
+  with_server(() => {
+    (ann, rex, chair) = (researcher("ann"), reviewer("rex"), log_in("chair"))
+    expect set_threshold(rex, 5).status() == 403
+    expect set_threshold(chair, 1).status() == 400
+    expect ann.get("/threshold").int_at("threshold") == 10
+    expect set_threshold(chair, 5).status() == 200
+    expect ann.get("/threshold").int_at("threshold") == 5
   })
 }
 

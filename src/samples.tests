@@ -21,7 +21,10 @@ pub fn rows_of(samples: [Sample]) -> List<Row> {
 
 fn cells(row: Row) -> List<(Text, Int)> {
   var all = List<(Text, Int)>()
-  for area in row.areas { for age in row.age_from..=row.age_to { all.push((area, age)) } }
+  for area in row.areas {
+    for age in row.age_from..=row.age_to { all.push((area, age)) }
+  }
+
   all
 }
 

@@ -1,6 +1,8 @@
 // The stored data, and the rules that every change to it has to follow.
 import server/saved_state { Tx }
 import server/store
+import ./roles { Role }
+import ./rows { Threshold }
 
 // A name goes into a download's header, so it's kept to characters that are safe there.
 pub type FileName = Text
@@ -13,7 +15,8 @@ const name_bytes = ascii_set_where(c => c is 'a'..='z' | 'A'..='Z' | '0'..='9' |
 pub data File { owner: Text, name: FileName, uploaded_at: Moment, text: Frozen<Text> }
 
 // The tables are private, so a route reaches a file only through this module's functions.
-pub type State { files: store.Table<Text, File> = store.Table() }
+pub type State { pub threshold: Threshold = 10, files: store.Table<Text, File> = store.Table() }
+
 pub State is store.Tables
 
 pub const database = saved_state.Database<State>.new()
@@ -23,7 +26,10 @@ pub State is saved_state.Stored {
 
   // This runs after every change. If a rule is broken, nothing is saved.
   fn rules(before: State, after: State, edit tx: Tx) {
-    State { files } = after
+    State { threshold, files } = after
+
+    is_chair = tx.role >= Role.chair.rank
+    tx.guard_rule("only the chair sets the threshold", is_chair or threshold == before.threshold)
 
     tx.guard_rule("a file is never edited or removed", files.all_old_rows(before.files, _ => false))
 
