@@ -12,6 +12,7 @@ import server/saved_state
 import ./accounts
 import ./board
 import ./files
+import ./reviews
 import ./roles { Role }
 import ./state { database }
 
@@ -19,6 +20,7 @@ fn add_routes(edit router: http.Router<Text>) {
   accounts.add_routes(edit router)
   board.add_routes(edit router)
   files.add_routes(edit router)
+  reviews.add_routes(edit router)
   router.health("/healthz", () => true)
 }
 

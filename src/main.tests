@@ -99,3 +99,48 @@ test "a file that isn't a count table is refused, with the line at fault" {
     expect refused.text_at("message") == "line 3: count must be a whole number from 0"
   })
 }
+
+// ## The evidence
+
+fn submit(client: TestClient, rows: Str) -> Text { upload(client, rows).text_at("id") }
+
+test "a reviewer sees each finding with its rows, and the file itself" {
+  with_server(() => {
+    rows = "A,0,15,50\nb;a,0,15,53\nC,85,,9"
+    (id, rex) = (submit(researcher("ann"), rows), reviewer("rex"))
+    review = rex.get("/reviews/{id}")
+    expect review.text_at("file.researcher") == "ann"
+      and review.int_at("file.findings_at_upload") == 2
+    expect review.json_at("summary") == `{"threshold":10,"findings":2}`
+    expect review.json_at("findings").replace(id, "ID")
+      == `[{"kind":"small_count","people":9,`
+        + `"row":{"file":"ID","line":4,"areas":["C"],"age_from":85,"age_to":120,"count":9}},`
+        + `{"kind":"small_difference","people":3,`
+        + `"outer":{"file":"ID","line":3,"areas":["A","B"],"age_from":0,"age_to":15,"count":53},`
+        + `"inner":{"file":"ID","line":2,"areas":["A"],"age_from":0,"age_to":15,"count":50}}]`
+    expect rex.get("/reviews/{id}/file").body == csv_of(rows)
+  })
+}
+
+test "the evidence comes a page at a time, and follows the threshold" {
+  with_server(() => {
+    (id, rex) = (submit(researcher("ann"), "A,0,,1\nB,0,,2\nC,0,,3"), reviewer("rex"))
+    first = rex.get("/reviews/{id}?limit=2")
+    expect first.int_at("findings.size") == 2 and first.int_at("summary.findings") == 3
+    last = rex.get("/reviews/{id}?limit=2&from={first.int_at("next")}")
+    expect last.int_at("findings.0.people") == 3 and not last.contains("next")
+
+    _ = set_threshold(log_in("chair"), 2)
+    expect rex.get("/reviews/{id}").int_at("summary.findings") == 1
+  })
+}
+
+test "nobody sees the evidence on their own file, and a researcher sees none" {
+  with_server(() => {
+    rex = reviewer("rex")
+    id = submit(rex, "A,0,,1")
+    for path in ["/reviews/{id}", "/reviews/{id}/file"] { expect rex.get(path).status() == 403 }
+    expect researcher("ann").get("/reviews/{id}").status() == 403
+    expect rex.get("/reviews/nothing").status() == 404
+  })
+}

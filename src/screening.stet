@@ -85,6 +85,12 @@ fn Screening.add_release(edit self, index: RowIndex, release: Table) {
   add_inner_rows(edit @findings, index, release.value, @releases.size, @threshold)
 }
 
+pub fn Screening.row(self, place: Place) -> Row {
+  claim row_in(@rows.value, @releases, place) == result
+
+  if place.table == 0 { @rows.value[place.at] } else { @releases[place.table - 1].value[place.at] }
+}
+
 // What the people in the census rely on, whatever the findings are: no row of the file counts a
 // small group, and nor does what's left of one row when another is taken from it.
 pub spec fn is_safe(own: [Row], releases: [Table], threshold: Int) -> Bool {

@@ -1,8 +1,14 @@
-// The stored data, and the rules that every change to it has to follow.
+// The stored data, and the rules that every change to it has to follow. access.stet says who may
+// see what.
+part access
+
+import error
 import server/saved_state { Tx }
 import server/store
-import ./roles { Role }
+import ./count_table
+import ./roles { Reviewer, Role }
 import ./rows { Threshold }
+import ./screening { Screening }
 
 // A name goes into a download's header, so it's kept to characters that are safe there.
 pub type FileName = Text
@@ -11,8 +17,17 @@ pub type FileName = Text
 
 const name_bytes = ascii_set_where(c => c is 'a'..='z' | 'A'..='Z' | '0'..='9' | '.' | '-' | '_')
 
-// `text` is frozen so that looking a file up doesn't copy it.
-pub data File { owner: Text, name: FileName, uploaded_at: Moment, text: Frozen<Text> }
+// `text` is private, so that only access.stet can hand it out. It's frozen so that looking a file
+// up doesn't copy it.
+pub type File {
+  pub readonly owner: Text,
+  pub readonly name: FileName,
+  pub readonly uploaded_at: Moment,
+  pub readonly findings_at_upload: Size,
+  text: Frozen<Text>,
+}
+
+pub File is store.Row
 
 // The tables are private, so a route reaches a file only through this module's functions.
 pub type State { pub threshold: Threshold = 10, files: store.Table<Text, File> = store.Table() }
@@ -38,9 +53,20 @@ pub State is saved_state.Stored {
   }
 }
 
+// Checks a file that hasn't been saved yet, and returns how many findings it has.
+pub fn State.count_findings(self, text: Str) -> Size {
+  Screening(Frozen.of(count_table.parse(text)), @threshold).findings.total
+}
+
 // Puts a file in quarantine, and returns its id.
-pub fn State.add_file(edit self, edit tx: Tx, name: FileName, text: Frozen<Text>) -> Text {
+pub fn State.add_file(
+  edit self,
+  edit tx: Tx,
+  name: FileName,
+  text: Frozen<Text>,
+  findings_at_upload: Size,
+) -> Text {
   id = tx.new_id()
-  @files.insert(id, File { owner: tx.user_id, name, uploaded_at: tx.now, text })
+  @files.insert(id, File { owner: tx.user_id, name, uploaded_at: tx.now, findings_at_upload, text })
   id
 }

@@ -2,7 +2,13 @@
 // would notice if a rule were weakened or removed.
 
 fn file_of(owner: Str) -> File {
-  File { owner, name: "t.csv", uploaded_at: Moment.epoch(), text: Frozen.of("text") }
+  File {
+    owner,
+    name: "t.csv",
+    uploaded_at: Moment.epoch(),
+    findings_at_upload: 0,
+    text: Frozen.of("text"),
+  }
 }
 
 // Returns whether the rules let `user_id` make this edit, when Ann has the waiting file "f".

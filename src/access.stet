@@ -1,0 +1,45 @@
+// Who may see what. These are the only functions that hand out a file's text or its evidence.
+part of state
+
+// ## Reviewers
+
+fn State.file_to_review(self, reviewer_id: Str, id: Str) -> File {
+  claim succeeds == (@files.row(id) is some(file) and file.owner != reviewer_id)
+  claim if succeeds { @files.row(id) == result }
+
+  file = error.found(@files.get(id))
+  if file.owner == reviewer_id {
+    fail error.forbidden("nobody reviews their own file", code: "own_file")
+  }
+
+  file
+}
+
+pub fn State.text_to_review(self, by: Reviewer, id: Str) -> Frozen<Text> {
+  claim if succeeds {
+    @files.row(id) is some(file) and file.owner != by.caller.id and result == file.text
+  }
+
+  @file_to_review(by.caller.id, id).text
+}
+
+// A file and its evidence. `table_ids` has the id of the file behind each table that a finding's
+// places can name.
+pub type Review {
+  pub readonly id: Text,
+  pub readonly file: File,
+  pub readonly screening: Screening,
+  pub readonly table_ids: List<Text>,
+}
+
+// Runs the checks afresh. `skip` and `limit` choose the page of findings to keep.
+pub fn State.review(self, by: Reviewer, id: Str, skip: Size = 0, limit: Size = 0) -> Review {
+  file = @file_to_review(by.caller.id, id)
+  rows = count_table.parse(file.text.value) catch _ { panic("a file is read before it's saved") }
+  Review {
+    id,
+    file,
+    screening: Screening(Frozen.of(rows), @threshold, skip, limit),
+    table_ids: [id],
+  }
+}

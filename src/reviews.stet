@@ -1,0 +1,64 @@
+// The reviewer's routes.
+import json { Json }
+import server/http { Request, Response }
+import server/members { Members }
+import server/verbs { Verbs }
+import ./evidence { FindingView }
+import ./paging { PageSize }
+import ./roles { Reviewer }
+import ./state { database, File }
+
+pub fn add_routes(edit router: http.Router<Text>) {
+  router.read("GET /reviews/:id/file", show_file)
+
+  // These run the checks.
+  router.with(http.Options { time_limit: 60s }, group => { group.read("GET /reviews/:id", show) })
+}
+
+data FileView is Json {
+  id: Text,
+  name: Text,
+  researcher: Text,
+  uploaded_at: Moment,
+  findings_at_upload: Int,
+}
+
+fn file_view(people: Members, id: Str, file: File) -> FileView {
+  FileView {
+    id,
+    name: file.name,
+    researcher: name_of(people, file.owner),
+    uploaded_at: file.uploaded_at,
+    findings_at_upload: file.findings_at_upload,
+  }
+}
+
+fn name_of(people: Members, id: Str) -> Text {
+  people.get(id)?.name else panic("no account is ever removed")
+}
+
+data FindingsPage is http.Query { from: Size = 0, limit: PageSize = 100 }
+data Summary is Json { threshold: Int, findings: Int }
+
+data ReviewView is Json {
+  file: FileView,
+  summary: Summary,
+  findings: List<FindingView>,
+  next: Int?,
+}
+
+fn show(by: Reviewer, request: Request, id: Str, wanted: FindingsPage) -> ReviewView {
+  review = database.read(request, state => state.review(by, id, wanted.from, wanted.limit))
+  (findings, next) = evidence.page_of(review)
+  summary = Summary {
+    threshold: review.screening.threshold,
+    findings: review.screening.findings.total,
+  }
+
+  ReviewView { file: file_view(database.members(), id, review.file), summary, findings, next }
+}
+
+fn show_file(by: Reviewer, id: Str) -> Response {
+  text = database.state().text_to_review(by, id)
+  http.user_file_download("text/csv", "quarantined.csv", copy text.value.bytes)
+}
