@@ -144,3 +144,34 @@ test "nobody sees the evidence on their own file, and a researcher sees none" {
     expect rex.get("/reviews/nothing").status() == 404
   })
 }
+
+// ## Refusing
+
+fn refuse(client: TestClient, id: Str, reason: Str = "Too fine.") -> Reply {
+  client.post("/reviews/{id}/refuse", json.object().put("reason", reason).finish())
+}
+
+test "a refusal is final, and is recorded with its reason and its evidence" {
+  with_server(() => {
+    (id, rex) = (submit(researcher("ann"), "A,0,,7"), reviewer("rex"))
+    for blank in ["", " ", "\u{200b}", "."] { expect refuse(rex, id, blank).status() == 400 }
+    expect refuse(rex, id).status() == 204
+    expect refuse(rex, id, "Another reason.").text_at("error") == "already_decided"
+
+    _ = set_threshold(log_in("chair"), 5)
+    review = rex.get("/reviews/{id}")
+    expect review.text_at("file.status") == "refused"
+    expect review.text_at("file.decision.reviewer") == "rex"
+    expect review.text_at("file.decision.reason") == "Too fine."
+    expect review.json_at("summary") == `{"threshold":10,"findings":1}`
+  })
+}
+
+test "only another reviewer can refuse a file" {
+  with_server(() => {
+    rex = reviewer("rex")
+    id = submit(rex, "A,0,,70")
+    expect refuse(rex, id).text_at("error") == "own_file"
+    expect refuse(researcher("ann"), id).status() == 403
+  })
+}

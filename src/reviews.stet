@@ -6,14 +6,17 @@ import server/verbs { Verbs }
 import ./evidence { FindingView }
 import ./paging { PageSize }
 import ./roles { Reviewer }
-import ./state { database, File }
+import ./state { database, File, Reason, Status }
 
 pub fn add_routes(edit router: http.Router<Text>) {
   router.read("GET /reviews/:id/file", show_file)
+  router.write("POST /reviews/:id/refuse", refuse)
 
   // These run the checks.
   router.with(http.Options { time_limit: 60s }, group => { group.read("GET /reviews/:id", show) })
 }
+
+data DecisionView { reviewer: Text, decided_at: Moment, reason: Text? }
 
 data FileView is Json {
   id: Text,
@@ -21,6 +24,8 @@ data FileView is Json {
   researcher: Text,
   uploaded_at: Moment,
   findings_at_upload: Int,
+  status: Status,
+  decision: DecisionView?,
 }
 
 fn file_view(people: Members, id: Str, file: File) -> FileView {
@@ -30,6 +35,12 @@ fn file_view(people: Members, id: Str, file: File) -> FileView {
     researcher: name_of(people, file.owner),
     uploaded_at: file.uploaded_at,
     findings_at_upload: file.findings_at_upload,
+    status: file.status(),
+    decision: file.decision.map(decision => DecisionView {
+      reviewer: name_of(people, decision.reviewer),
+      decided_at: decision.decided_at,
+      reason: decision.reason,
+    }),
   }
 }
 
@@ -61,4 +72,13 @@ fn show(by: Reviewer, request: Request, id: Str, wanted: FindingsPage) -> Review
 fn show_file(by: Reviewer, id: Str) -> Response {
   text = database.state().text_to_review(by, id)
   http.user_file_download("text/csv", "quarantined.csv", copy text.value.bytes)
+}
+
+data Refusal is Json { reason: Reason }
+
+fn refuse(by: Reviewer, request: Request, id: Str, refusal: Refusal) -> Response {
+  database.write(request, by.caller, (state, tx) => {
+    state.refuse(tx, id, refusal.reason)
+    http.empty(204)
+  })
 }

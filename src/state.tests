@@ -11,25 +11,42 @@ fn file_of(owner: Str) -> File {
   }
 }
 
-// Returns whether the rules let `user_id` make this edit, when Ann has the waiting file "f".
+fn refused_by(reviewer: Str) -> File {
+  decision = Decision { reviewer, decided_at: Moment.epoch(), reason: "No.", threshold: 10 }
+  File { ..file_of("ann"), decision }
+}
+
+// Returns whether the rules let `user_id` make this edit, when Ann's file "f" is waiting and her
+// file "old" has been refused.
 fn is_allowed(user_id: Str, role: Role, make_edit: fn(edit State)) -> Bool {
   var before = State {}
   before.files.put("f", file_of("ann"))
+  before.files.put("old", refused_by("rex"))
   var after = copy before, tx = saved_state.fake_tx(user_id, Moment.epoch(), role.rank)
   make_edit(edit after)
   saved_state.run_rules(before, after, edit tx)
   tx.broken_rule is none
 }
 
-test "a file is never edited or removed" {
+test "a file is never edited or removed, and a decision is final" {
   expect not is_allowed("ann", :researcher, state => state.files.remove("f"))
-  edited = File { ..file_of("ann"), text: Frozen.of("other") }
-  expect not is_allowed("ann", :researcher, state => state.files.put("f", edited))
+  edited = File { ..each(file_of("ann"), refused_by("rex")), text: Frozen.of("other") }
+  expect not is_allowed("rex", :reviewer, state => state.files.put("f", edited))
+  expect not is_allowed("cy", :chair, state => state.files.put("old", file_of("ann")))
+  expect not is_allowed("cy", :chair, state => state.files.put("old", refused_by("cy")))
 }
 
-test "a file belongs to whoever uploaded it" {
+test "a file belongs to the researcher who uploaded it" {
   expect is_allowed("bo", :researcher, state => state.files.put("g", file_of("bo")))
+  expect not is_allowed("bo", :applicant, state => state.files.put("g", file_of("bo")))
   expect not is_allowed("bo", :researcher, state => state.files.put("g", file_of("ann")))
+}
+
+test "a decision is a reviewer's, on someone else's file" {
+  expect is_allowed("rex", :reviewer, state => state.files.put("f", refused_by("rex")))
+  expect not is_allowed("rex", :reviewer, state => state.files.put("f", refused_by("cy")))
+  expect not is_allowed("bo", :researcher, state => state.files.put("f", refused_by("bo")))
+  expect not is_allowed("ann", :chair, state => state.files.put("f", refused_by("ann")))
 }
 
 test "only the chair sets the threshold" {
