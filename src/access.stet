@@ -32,16 +32,14 @@ pub type Review {
   pub readonly table_ids: List<Text>,
 }
 
-// Runs the checks afresh, by today's threshold if the file is waiting, and otherwise by the one
-// that it was judged by. `skip` and `limit` choose the page of findings to keep.
+// Runs the checks afresh: as things stand if the file is waiting, and otherwise as they stood when
+// it was decided. `skip` and `limit` choose the page of findings to keep.
 pub fn State.review(self, by: Reviewer, id: Str, skip: Size = 0, limit: Size = 0) -> Review {
   file = @file_to_review(by.caller.id, id)
   rows = count_table.parse(file.text.value) catch _ { panic("a file is read before it's saved") }
-  threshold = file.decision?.threshold else @threshold
-  Review {
-    id,
-    file,
-    screening: Screening(Frozen.of(rows), threshold, skip, limit),
-    table_ids: [id],
-  }
+  earlier = @releases.all().limit(file.decision?.earlier_releases else @releases.size()).values()
+
+  var screening = Screening(Frozen.of(rows), file.decision?.threshold else @threshold, skip, limit)
+  screening.catch_up(earlier.map(release => release.rows))
+  Review { id, file, screening, table_ids: [Text(id)] + earlier.map(release => release.file_id) }
 }

@@ -175,3 +175,86 @@ test "only another reviewer can refuse a file" {
     expect refuse(researcher("ann"), id).status() == 403
   })
 }
+
+// ## Releasing
+
+fn release(client: TestClient, id: Str, body: Str = "\{}") -> Reply {
+  client.post("/reviews/{id}/release", body)
+}
+
+// The body of a release that gives a reason for the file's evidence as it is now.
+fn with_reason(client: TestClient, id: Str) -> Text {
+  `{"reason":"Agreed by the board.","seen":` + client.get("/reviews/{id}").json_at("summary") + "}"
+}
+
+test "an unflagged file is released once, by another reviewer" {
+  with_server(() => {
+    (rex, sue) = (reviewer("rex"), reviewer("sue"))
+    id = submit(rex, "A,0,15,50\nA,0,16,60")
+    expect release(rex, id).text_at("error") == "own_file"
+    expect release(researcher("ann"), id).status() == 403
+    expect release(sue, id).status() == 204
+    expect release(sue, id).text_at("error") == "already_decided"
+    expect refuse(sue, id).text_at("error") == "already_decided"
+  })
+}
+
+test "a flagged file is released only with a reason, which is recorded" {
+  with_server(() => {
+    (id, rex) = (submit(researcher("ann"), "A,0,,7"), reviewer("rex"))
+    expect release(rex, id).text_at("error") == "reason_required"
+    expect release(rex, id, `{"reason":" ","seen":{"threshold":10,"findings":1}}`).status() == 400
+    expect release(rex, id, `{"reason":"I haven't looked."}`).text_at("error") == "evidence_changed"
+    expect release(rex, id, with_reason(rex, id)).status() == 204
+
+    review = rex.get("/reviews/{id}")
+    expect review.text_at("file.status") == "released" and review.int_at("findings.size") == 1
+    expect review.text_at("file.decision.reason") == "Agreed by the board."
+  })
+}
+
+test "two waiting files can't slip past each other, in either order" {
+  with_server(() => {
+    rex = reviewer("rex")
+    ids = [submit(researcher("ann"), "A,0,15,50"), submit(researcher("bo"), "A;B,0,15,53")]
+    at = each(0, 1)
+    (first, second) = (ids[at], ids[1 - at])
+    expect rex.get("/reviews/{second}").int_at("summary.findings") == 0
+    expect release(rex, first).status() == 204
+    expect release(rex, second).text_at("error") == "reason_required"
+
+    review = rex.get("/reviews/{second}")
+    expect review.int_at("file.findings_at_upload") == 0 and review.int_at("findings.0.people") == 3
+    expect review.text_at("findings.0.inner.file") == ids[0]
+    expect review.text_at("findings.0.outer.file") == ids[1]
+
+    // The first file's record keeps the evidence that it was released on.
+    expect release(rex, second, with_reason(rex, second)).status() == 204
+    expect rex.get("/reviews/{first}").int_at("summary.findings") == 0
+    expect rex.get("/reviews/{second}").int_at("summary.findings") == 1
+  })
+}
+
+test "an upload is checked against released files, and not against refused ones" {
+  with_server(() => {
+    (ann, rex) = (researcher("ann"), reviewer("rex"))
+    expect refuse(rex, submit(ann, "A,0,15,50")).status() == 204
+    expect release(rex, submit(ann, "A,0,16,52")).status() == 204
+    expect rex.get("/reviews/{submit(ann, "A,0,17,54")}").int_at("file.findings_at_upload") == 1
+  })
+}
+
+test "a reason doesn't cover findings that came after it was written" {
+  with_server(() => {
+    (ann, rex) = (researcher("ann"), reviewer("rex"))
+    id = submit(ann, "Z,0,,7\nA,0,15,50")
+    stale = with_reason(rex, id)
+    expect release(rex, submit(ann, "A,0,16,51")).status() == 204
+    expect release(rex, id, stale).text_at("error") == "evidence_changed"
+
+    // There's one finding again, but it's a different one.
+    _ = set_threshold(log_in("chair"), 5)
+    expect release(rex, id, stale).text_at("error") == "evidence_changed"
+    expect release(rex, id, with_reason(rex, id)).status() == 204
+  })
+}

@@ -6,6 +6,7 @@ import server/verbs { Verbs }
 import ./evidence { FindingView }
 import ./paging { PageSize }
 import ./roles { Reviewer }
+import ./screening { Summary }
 import ./state { database, File, Reason, Status }
 
 pub fn add_routes(edit router: http.Router<Text>) {
@@ -13,7 +14,10 @@ pub fn add_routes(edit router: http.Router<Text>) {
   router.write("POST /reviews/:id/refuse", refuse)
 
   // These run the checks.
-  router.with(http.Options { time_limit: 60s }, group => { group.read("GET /reviews/:id", show) })
+  router.with(http.Options { time_limit: 60s }, group => {
+    group.read("GET /reviews/:id", show)
+    group.write("POST /reviews/:id/release", release)
+  })
 }
 
 data DecisionView { reviewer: Text, decided_at: Moment, reason: Text? }
@@ -49,7 +53,6 @@ fn name_of(people: Members, id: Str) -> Text {
 }
 
 data FindingsPage is http.Query { from: Size = 0, limit: PageSize = 100 }
-data Summary is Json { threshold: Int, findings: Int }
 
 data ReviewView is Json {
   file: FileView,
@@ -61,11 +64,7 @@ data ReviewView is Json {
 fn show(by: Reviewer, request: Request, id: Str, wanted: FindingsPage) -> ReviewView {
   review = database.read(request, state => state.review(by, id, wanted.from, wanted.limit))
   (findings, next) = evidence.page_of(review)
-  summary = Summary {
-    threshold: review.screening.threshold,
-    findings: review.screening.findings.total,
-  }
-
+  summary = review.screening.summary()
   ReviewView { file: file_view(database.members(), id, review.file), summary, findings, next }
 }
 
@@ -79,6 +78,17 @@ data Refusal is Json { reason: Reason }
 fn refuse(by: Reviewer, request: Request, id: Str, refusal: Refusal) -> Response {
   database.write(request, by.caller, (state, tx) => {
     state.refuse(tx, id, refusal.reason)
+    http.empty(204)
+  })
+}
+
+// An unflagged file needs neither field. `seen` is the summary that came with the evidence.
+data Approval is Json { reason: Reason?, seen: Summary? }
+
+fn release(by: Reviewer, request: Request, id: Str, approval: Approval) -> Response {
+  review = database.read(request, state => state.review(by, id))
+  database.write(request, by.caller, (state, tx) => {
+    state.release(tx, review, approval.reason, approval.seen)
     http.empty(204)
   })
 }

@@ -1,4 +1,5 @@
 // Checks one file: its own rows, and then those against each release in turn.
+import json { Json }
 import ./findings { Finding, Findings, Place }
 import ./row_index { RowIndex }
 import ./rows { Row, Threshold, is_revealing, is_small_group }
@@ -83,6 +84,15 @@ fn Screening.add_release(edit self, index: RowIndex, release: Table) {
   @releases.push(release)
   add_outer_rows(edit @findings, index, release.value, @releases.size, @threshold)
   add_inner_rows(edit @findings, index, release.value, @releases.size, @threshold)
+}
+
+// Releases are never taken back, so under one threshold a file's findings can only be added to.
+// Two summaries of the same file are therefore equal only if its findings are.
+pub data Summary { threshold: Int, findings: Int }
+pub Summary is Json
+
+pub fn Screening.summary(self) -> Summary {
+  Summary { threshold: @threshold, findings: @findings.total }
 }
 
 pub fn Screening.row(self, place: Place) -> Row {

@@ -9,7 +9,7 @@ import server/store
 import ./count_table
 import ./roles { Reviewer, Role }
 import ./rows { Threshold }
-import ./screening { Screening }
+import ./screening { Screening, Summary, Table }
 
 // A name goes into a download's header, so it's kept to characters that are safe there.
 pub type FileName = Text
@@ -22,10 +22,18 @@ pub type Reason = Text
   where it.char_count() <= 4_000 and it.chars.any(c => unicode.is_letter(c)),
     "must be words, of up to 4,000 characters"
 
-pub type Status = waiting | refused
+pub type Status = waiting | released | refused
+pub type Verdict = released(findings: Size) | refused
 
 // A decision records what the file was judged by, so that its evidence can be shown again later.
-pub data Decision { reviewer: Text, decided_at: Moment, reason: Reason?, threshold: Threshold }
+pub data Decision {
+  verdict: Verdict,
+  reviewer: Text,
+  decided_at: Moment,
+  reason: Reason?,
+  threshold: Threshold,
+  earlier_releases: Size,
+}
 
 // `text` is private, so that only access.stet can hand it out. It's frozen so that looking a file
 // up doesn't copy it.
@@ -41,11 +49,22 @@ pub type File {
 pub File is store.Row
 
 pub fn File.status(self) -> Status {
-  if @decision is none { :waiting } else { :refused }
+  match @decision?.verdict {
+    none => :waiting
+    some(:released(_)) => :released
+    some(:refused) => :refused
+  }
 }
 
+// The rows that have left, which every later file is checked against.
+data Release { file_id: Text, rows: Table }
+
 // The tables are private, so a route reaches a file only through this module's functions.
-pub type State { pub threshold: Threshold = 10, files: store.Table<Text, File> = store.Table() }
+pub type State {
+  pub threshold: Threshold = 10,
+  files: store.Table<Text, File> = store.Table(),
+  releases: store.Table<Int, Release> = store.Table(),  // numbered from 1
+}
 
 pub State is store.Tables
 
@@ -56,7 +75,7 @@ pub State is saved_state.Stored {
 
   // This runs after every change. If a rule is broken, nothing is saved.
   fn rules(before: State, after: State, edit tx: Tx) {
-    State { threshold, files } = after
+    State { threshold, files, releases } = after
 
     is_chair = tx.role >= Role.chair.rank
     tx.guard_rule("only the chair sets the threshold", is_chair or threshold == before.threshold)
@@ -83,12 +102,32 @@ pub State is saved_state.Stored {
     })
 
     tx.guard_rule("a decision is a reviewer's, on someone else's file", is_reviewed)
+
+    has_reason = files.all_changes(before.files, (_, _, new_file) => {
+      decision = new_file?.decision else return true
+      decision.verdict is :released(0) or decision.reason is not none
+    })
+
+    tx.guard_rule("only the release of an unflagged file needs no reason", has_reason)
+
+    is_listed = files.all_changes(before.files, (id, _, new_file) => {
+      new_file?.status() != :released or releases.get(before.releases.size() + 1)?.file_id == id
+    })
+
+    tx.guard_rule("a released file becomes the next release", is_listed)
+
+    tx.guard_rule(
+      "a release is never forgotten",
+      releases.all_old_rows(before.releases, _ => false),
+    )
   }
 }
 
 // Checks a file that hasn't been saved yet, and returns how many findings it has.
 pub fn State.count_findings(self, text: Str) -> Size {
-  Screening(Frozen.of(count_table.parse(text)), @threshold).findings.total
+  var screening = Screening(Frozen.of(count_table.parse(text)), @threshold)
+  screening.catch_up(@released_tables())
+  screening.findings.total
 }
 
 // Puts a file in quarantine, and returns its id.
@@ -106,15 +145,55 @@ pub fn State.add_file(
 }
 
 pub fn State.refuse(edit self, tx: Tx, id: Str, reason: Reason) {
-  var file = @file_to_decide(tx, id)
-  file.decision = Decision {
+  file = @file_to_decide(tx, id)
+  @files.put(id, File { ..file, decision: @decision(tx, :refused, reason) })
+}
+
+// `review` was made just before this change, since the checks can take too long to run while other
+// writers wait. They're finished here, against any release that has been saved in between.
+// `seen` is the evidence that the reviewer gave `reason` for.
+pub fn State.release(edit self, tx: Tx, review: Review, reason: Reason?, seen: Summary?) {
+  file = @file_to_decide(tx, review.id)
+  var screening = copy review.screening
+  if screening.threshold != @threshold { fail evidence_changed() }
+  screening.catch_up(@released_tables())
+
+  if screening.is_flagged() {
+    if reason is none {
+      fail error.conflict(
+        "the file is flagged, so releasing it takes a reason",
+        code: "reason_required",
+      )
+    }
+
+    if seen != screening.summary() { fail evidence_changed() }
+  }
+
+  decision = @decision(tx, :released(screening.findings.total), reason)
+  @files.put(review.id, File { ..file, decision })
+  @releases.insert(@releases.size() + 1, Release { file_id: review.id, rows: screening.rows })
+}
+
+fn evidence_changed() -> error.Error {
+  error.conflict(
+    "look at the evidence as it is now, and send its summary as seen",
+    code: "evidence_changed",
+  )
+}
+
+fn State.released_tables(self) -> List<Table> {
+  @releases.all().values().map(release => release.rows)
+}
+
+fn State.decision(self, tx: Tx, verdict: Verdict, reason: Reason?) -> Decision {
+  Decision {
+    verdict,
     reviewer: tx.user_id,
     decided_at: tx.now,
     reason,
     threshold: @threshold,
+    earlier_releases: @releases.size(),
   }
-
-  @files.put(id, file)
 }
 
 fn State.file_to_decide(self, tx: Tx, id: Str) -> File {

@@ -11,17 +11,31 @@ fn file_of(owner: Str) -> File {
   }
 }
 
+fn decision_by(reviewer: Str, verdict: Verdict, reason: Reason?) -> Decision {
+  Decision {
+    verdict,
+    reviewer,
+    decided_at: Moment.epoch(),
+    reason,
+    threshold: 10,
+    earlier_releases: 1,
+  }
+}
+
+fn release_of(file_id: Str) -> Release { Release { file_id, rows: Frozen.of([]) } }
+
 fn refused_by(reviewer: Str) -> File {
-  decision = Decision { reviewer, decided_at: Moment.epoch(), reason: "No.", threshold: 10 }
+  decision = decision_by(reviewer, :refused, "No.")
   File { ..file_of("ann"), decision }
 }
 
 // Returns whether the rules let `user_id` make this edit, when Ann's file "f" is waiting and her
-// file "old" has been refused.
+// file "old" has been refused, and there has been one release.
 fn is_allowed(user_id: Str, role: Role, make_edit: fn(edit State)) -> Bool {
   var before = State {}
   before.files.put("f", file_of("ann"))
   before.files.put("old", refused_by("rex"))
+  before.releases.put(1, release_of("first"))
   var after = copy before, tx = saved_state.fake_tx(user_id, Moment.epoch(), role.rank)
   make_edit(edit after)
   saved_state.run_rules(before, after, edit tx)
@@ -52,4 +66,23 @@ test "a decision is a reviewer's, on someone else's file" {
 test "only the chair sets the threshold" {
   expect is_allowed("cy", :chair, state => { state.threshold = 2 })
   expect not is_allowed("rex", :reviewer, state => { state.threshold = 2 })
+}
+
+fn may_release(findings: Size, reason: Reason?, listed_id: Str) -> Bool {
+  is_allowed("rex", :reviewer, state => {
+    decision = decision_by("rex", :released(findings), reason)
+    state.files.put("f", File { ..file_of("ann"), decision })
+    state.releases.put(2, release_of(listed_id))
+  })
+}
+
+test "only the release of an unflagged file needs no reason" {
+  expect may_release(0, none, "f") and may_release(1, "Fine.", "f")
+  expect not may_release(1, none, "f")
+}
+
+test "a released file becomes the next release, which is never forgotten" {
+  expect not may_release(0, none, "old")
+  expect not is_allowed("cy", :chair, state => state.releases.remove(1))
+  expect not is_allowed("cy", :chair, state => state.releases.put(1, release_of("other")))
 }
