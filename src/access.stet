@@ -1,6 +1,33 @@
 // Who may see what. These are the only functions that hand out a file's text or its evidence.
 part of state
 
+// ## Researchers
+
+// Someone else's file gets 404, as if it didn't exist.
+pub fn State.own_file(self, by: Researcher, id: Str) -> File {
+  claim succeeds == (@files.row(id)?.owner == by.caller.id)
+  claim if succeeds { @files.row(id) == result }
+
+  if @files.get(id) is some(file) and file.owner == by.caller.id { return file }
+  fail error.not_found()
+}
+
+// This is how a file leaves.
+pub fn State.text_to_take_out(self, by: Researcher, id: Str) -> Frozen<Text> {
+  claim succeeds
+    == (@files.row(id) is some(file)
+      and file.owner == by.caller.id
+      and file.decision?.verdict is :released(_))
+  claim if succeeds { @files.row(id)?.text == result }
+
+  file = @own_file(by, id)
+  if file.status() != :released {
+    fail error.conflict("the file is {file.status()}", code: "not_released")
+  }
+
+  file.text
+}
+
 // ## Reviewers
 
 fn State.file_to_review(self, reviewer_id: Str, id: Str) -> File {

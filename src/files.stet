@@ -1,21 +1,43 @@
-// The researcher's routes.
+// The researcher's routes. They show nothing that the checks have found, since that would carry the
+// small groups out past the board.
 import error
 import json { Json }
 import server/http { Created, Reply, Request, Response }
 import server/verbs { Verbs }
 import ./roles { Researcher }
-import ./state { database, FileName }
+import ./state { database, File, FileName, Status }
 
 const max_file_bytes = 1 << 20
 
 pub fn add_routes(edit router: http.Router<Text>) {
+  router.read("GET /files/:id", show)
+  router.read("GET /files/:id/download", download)
   router.with(http.Options { max_body: max_file_bytes, time_limit: 60s }, group => {
     group.write("POST /files", upload)
   })
 }
 
+data FileView is Json {
+  id: Text,
+  name: Text,
+  uploaded_at: Moment,
+  status: Status,
+  decided_at: Moment?,
+  reason: Text?,
+}
+
+fn file_view(id: Str, file: File) -> FileView {
+  FileView {
+    id,
+    name: file.name,
+    uploaded_at: file.uploaded_at,
+    status: file.status(),
+    decided_at: file.decision?.decided_at,
+    reason: file.decision?.reason,
+  }
+}
+
 data Named is http.Query { name: FileName = "table.csv" }
-data Receipt is Json { id: Text, name: Text }
 
 fn upload(by: Researcher, request: Request, named: Named, body: http.Body) -> Response {
   text: Text =
@@ -23,6 +45,14 @@ fn upload(by: Researcher, request: Request, named: Named, body: http.Body) -> Re
   findings = database.read(request, state => state.count_findings(text))
   database.write(request, by.caller, (state, tx) => {
     id = state.add_file(edit tx, named.name, Frozen.of(text), findings)
-    Created(Receipt { id, name: named.name }).respond()
+    Created(file_view(id, state.own_file(by, id))).respond()
   })
+}
+
+fn show(by: Researcher, id: Str) -> FileView { file_view(id, database.state().own_file(by, id)) }
+
+fn download(by: Researcher, id: Str) -> Response {
+  state = database.state()
+  text = state.text_to_take_out(by, id)
+  http.user_file_download("text/csv", state.own_file(by, id).name, copy text.value.bytes)
 }

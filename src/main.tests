@@ -258,3 +258,36 @@ test "a reason doesn't cover findings that came after it was written" {
     expect release(rex, id, with_reason(rex, id)).status() == 204
   })
 }
+
+// ## Taking a file out
+
+test "a file leaves only once it's released, untouched, and only for its researcher" {
+  with_server(() => {
+    (ann, rex) = (researcher("ann"), reviewer("rex"))
+    text = "\u{feff}areas,age_from,age_to,count\r\n\"b; a\",0,,050\n\r\nC,0,15,70"
+    id = ann.post("/files?name=wards.csv", text, :text).text_at("id")
+    expect ann.get("/files/{id}").text_at("status") == "waiting"
+    expect ann.get("/files/{id}/download").text_at("error") == "not_released"
+
+    expect release(rex, id).status() == 204
+    expect ann.get("/files/{id}").text_at("status") == "released"
+    download = ann.get("/files/{id}/download")
+    expect download.bytes() == text.bytes
+      and download.header("content-disposition").contains("wards.csv")
+    for other in [researcher("bo"), rex] {
+      expect other.get("/files/{id}").status() == 404
+      expect other.get("/files/{id}/download").status() == 404
+    }
+  })
+}
+
+test "a refused file never leaves, and its researcher is told why" {
+  with_server(() => {
+    (ann, rex) = (researcher("ann"), reviewer("rex"))
+    id = submit(ann, "A,0,,70")
+    expect refuse(rex, id).status() == 204
+    expect release(rex, id).text_at("error") == "already_decided"
+    expect ann.get("/files/{id}").text_at("reason") == "Too fine."
+    expect ann.get("/files/{id}/download").text_at("error") == "not_released"
+  })
+}

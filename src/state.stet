@@ -7,7 +7,7 @@ import unicode
 import server/saved_state { Tx }
 import server/store
 import ./count_table
-import ./roles { Reviewer, Role }
+import ./roles { Researcher, Reviewer, Role }
 import ./rows { Threshold }
 import ./screening { Screening, Summary, Table }
 
