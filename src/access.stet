@@ -12,6 +12,14 @@ pub fn State.own_file(self, by: Researcher, id: Str) -> File {
   fail error.not_found()
 }
 
+// Newest first.
+pub fn State.own_files(self, by: Researcher, paging: Paging) -> store.Page<(Text, File)> {
+  @files
+    .all_with_key(it => it.owner, by.caller.id)
+    .reversed()
+    .page(paging.from, paging.limit, (id, file) => (id, file))
+}
+
 // This is how a file leaves.
 pub fn State.text_to_take_out(self, by: Researcher, id: Str) -> Frozen<Text> {
   claim succeeds
@@ -40,6 +48,18 @@ fn State.file_to_review(self, reviewer_id: Str, id: Str) -> File {
   }
 
   file
+}
+
+// Oldest first.
+pub fn State.files_to_review(
+  self,
+  by: Reviewer,
+  status: Status,
+  paging: Paging,
+) -> store.Page<(Text, File)> {
+  @files.all_with_key(it => it.status, status.name).page(paging.from, paging.limit, (id, file) => {
+    if file.owner == by.caller.id { none } else { (id, file) }
+  })
 }
 
 pub fn State.text_to_review(self, by: Reviewer, id: Str) -> Frozen<Text> {

@@ -4,12 +4,14 @@ import error
 import json { Json }
 import server/http { Created, Reply, Request, Response }
 import server/verbs { Verbs }
+import ./paging { Paging }
 import ./roles { Researcher }
 import ./state { database, File, FileName, Status }
 
 const max_file_bytes = 1 << 20
 
 pub fn add_routes(edit router: http.Router<Text>) {
+  router.read("GET /files", list)
   router.read("GET /files/:id", show)
   router.read("GET /files/:id/download", download)
   router.with(http.Options { max_body: max_file_bytes, time_limit: 60s }, group => {
@@ -47,6 +49,13 @@ fn upload(by: Researcher, request: Request, named: Named, body: http.Body) -> Re
     id = state.add_file(edit tx, named.name, Frozen.of(text), findings)
     Created(file_view(id, state.own_file(by, id))).respond()
   })
+}
+
+data FileList is Json { files: List<FileView>, next: Text? }
+
+fn list(by: Researcher, request: Request, paging: Paging) -> FileList {
+  page = database.read(request, state => state.own_files(by, paging))
+  FileList { files: page.items.map(((id, file)) => file_view(id, file)), next: page.next }
 }
 
 fn show(by: Researcher, id: Str) -> FileView { file_view(id, database.state().own_file(by, id)) }

@@ -291,3 +291,43 @@ test "a refused file never leaves, and its researcher is told why" {
     expect ann.get("/files/{id}/download").text_at("error") == "not_released"
   })
 }
+
+// ## Lists
+
+test "a researcher's list has their own files, newest first" {
+  with_server(() => {
+    ann = researcher("ann")
+    ids = [submit(ann, "A,0,,70"), submit(researcher("bo"), "A,0,,70"), submit(ann, "A,0,,70")]
+    first = ann.get("/files?limit=1")
+    expect first.text_at("files.0.id") == ids[2]
+    rest = ann.get("/files?from={first.text_at("next")}")
+    expect rest.int_at("files.size") == 1 and rest.text_at("files.0.id") == ids[0]
+  })
+}
+
+test "a reviewer's queue has other people's waiting files, oldest first" {
+  with_server(() => {
+    (ann, rex) = (researcher("ann"), reviewer("rex"))
+    _ = submit(rex, "A,0,,70")
+    ids = [submit(ann, "A,0,,70"), submit(ann, "B,0,,7"), submit(ann, "C,0,,70")]
+    expect release(rex, ids[0]).status() == 204
+
+    queue = rex.get("/reviews")
+    expect queue.int_at("files.size") == 2 and queue.text_at("files.0.id") == ids[1]
+    expect queue.int_at("files.0.findings_at_upload") == 1
+    expect rex.get("/reviews?status=released").text_at("files.0.id") == ids[0]
+    expect rex.get("/reviews?status=refused").int_at("files.size") == 0
+    expect ann.get("/reviews").status() == 403
+  })
+}
+
+test "a researcher may have 100 files waiting" {
+  with_server(() => {
+    ann = researcher("ann")
+    ids = List.filled_by(100, _ => submit(ann, "A,0,,70"))
+    expect upload(ann, "A,0,,70").text_at("error") == "too_many_waiting"
+    expect upload(researcher("bo"), "A,0,,70").status() == 201
+    expect refuse(reviewer("rex"), ids[0]).status() == 204
+    expect upload(ann, "A,0,,70").status() == 201
+  })
+}

@@ -4,12 +4,13 @@ import server/http { Request, Response }
 import server/members { Members }
 import server/verbs { Verbs }
 import ./evidence { FindingView }
-import ./paging { PageSize }
+import ./paging { PageSize, Paging }
 import ./roles { Reviewer }
 import ./screening { Summary }
 import ./state { database, File, Reason, Status }
 
 pub fn add_routes(edit router: http.Router<Text>) {
+  router.read("GET /reviews", list)
   router.read("GET /reviews/:id/file", show_file)
   router.write("POST /reviews/:id/refuse", refuse)
 
@@ -50,6 +51,15 @@ fn file_view(people: Members, id: Str, file: File) -> FileView {
 
 fn name_of(people: Members, id: Str) -> Text {
   people.get(id)?.name else panic("no account is ever removed")
+}
+
+data Filter is http.Query { status: Status = :waiting }
+data FileList is Json { files: List<FileView>, next: Text? }
+
+fn list(by: Reviewer, request: Request, filter: Filter, paging: Paging) -> FileList {
+  page = database.read(request, state => state.files_to_review(by, filter.status, paging))
+  people = database.members()
+  FileList { files: page.items.map(((id, file)) => file_view(people, id, file)), next: page.next }
 }
 
 data FindingsPage is http.Query { from: Size = 0, limit: PageSize = 100 }

@@ -7,6 +7,7 @@ import unicode
 import server/saved_state { Tx }
 import server/store
 import ./count_table
+import ./paging { Paging }
 import ./roles { Researcher, Reviewer, Role }
 import ./rows { Threshold }
 import ./screening { Screening, Summary, Table }
@@ -56,13 +57,27 @@ pub fn File.status(self) -> Status {
   }
 }
 
+data FileIndexes {
+  owner: store.Index<Text>,
+  status: store.Index<Text>,
+  waiting_owner: store.Index<Text>,
+}
+
+FileIndexes is store.Indexes<Text, File> {
+  fn add_keys(edit self, _id: Text, file: File) {
+    @owner.add(file.owner)
+    @status.add(file.status().name)
+    if file.decision is none { @waiting_owner.add(file.owner) }
+  }
+}
+
 // The rows that have left, which every later file is checked against.
 data Release { file_id: Text, rows: Table }
 
 // The tables are private, so a route reaches a file only through this module's functions.
 pub type State {
   pub threshold: Threshold = 10,
-  files: store.Table<Text, File> = store.Table(),
+  files: store.Table<Text, File, store.InMemory, FileIndexes> = store.Table(),
   releases: store.Table<Int, Release> = store.Table(),  // numbered from 1
 }
 
@@ -130,6 +145,9 @@ pub fn State.count_findings(self, text: Str) -> Size {
   screening.findings.total
 }
 
+// Files are kept in memory, so one researcher mustn't be able to fill it without a reviewer's help.
+const max_waiting_files = 100
+
 // Puts a file in quarantine, and returns its id.
 pub fn State.add_file(
   edit self,
@@ -139,6 +157,13 @@ pub fn State.add_file(
   findings_at_upload: Size,
 ) -> Text {
   if tx.role < Role.researcher.rank { fail error.forbidden() }
+  if @files.count_by(it => it.waiting_owner, tx.user_id) >= max_waiting_files {
+    fail error.conflict(
+      "you already have {max_waiting_files} files waiting",
+      code: "too_many_waiting",
+    )
+  }
+
   id = tx.new_id()
   @files.insert(id, File { owner: tx.user_id, name, uploaded_at: tx.now, findings_at_upload, text })
   id
