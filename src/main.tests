@@ -1,6 +1,10 @@
 // These tests run the real server on a simulated network, disk and clock.
 import json
-import server/scenarios { Reply, TestClient, anonymous, as_user }
+import tasks
+import server/access_test { Customer }
+import server/request_search
+import server/scenarios { Reply, TestClient, anonymous, as_user, power_loss, start }
+import server/two_worlds
 
 with scenarios
 
@@ -329,5 +333,118 @@ test "a researcher may have 100 files waiting" {
     expect upload(researcher("bo"), "A,0,,70").status() == 201
     expect refuse(reviewer("rex"), ids[0]).status() == 204
     expect upload(ann, "A,0,,70").status() == 201
+  })
+}
+
+// ## Races and failures
+
+test "when two files that clash are released at once, only one leaves" {
+  with_server(() => {
+    (ann, reviewers) = (researcher("ann"), [reviewer("rex"), reviewer("sue")])
+    ids = [submit(ann, "A,0,15,50"), submit(ann, "A,0,16,53"), submit(ann, "Z,0,,50")]
+    replies = simulate(only: [], () => tasks.map_index(3, i => release(reviewers[i % 2], ids[i])))
+    expect replies[..2].count(reply => reply.status() == 204) == 1
+    expect replies[..2].count(reply => reply.contains("reason_required")) == 1
+    expect replies[2].status() == 204
+  })
+}
+
+test "when a file is released and refused at once, the answer that succeeded stands" {
+  with_server(() => {
+    (ann, rex, sue) = (researcher("ann"), reviewer("rex"), reviewer("sue"))
+    id = submit(ann, "A,0,15,50")
+    statuses = simulate(
+      only: [],
+      () => tasks.map_index(
+        2,
+        i => (if i == 0 { release(rex, id) } else { refuse(sue, id) }).status(),
+      ),
+    )
+    expect statuses.has(204) and statuses.has(409)
+    expect (ann.get("/files/{id}/download").status() == 200) == (statuses[0] == 204)
+  })
+}
+
+test "a file is never released by a threshold that has just been replaced" {
+  with_server(() => {
+    (rex, chair) = (reviewer("rex"), log_in("chair"))
+    id = submit(researcher("ann"), "A,0,15,15")
+    replies = simulate(only: [], () => tasks.map_index(2, i => if i == 0 {
+      release(rex, id)
+    } else {
+      set_threshold(chair, 20)
+    }))
+
+    summary = rex.get("/reviews/{id}").json_at("summary")
+    if replies[0].status() == 204 {
+      expect summary == `{"threshold":10,"findings":0}`
+    } else {
+      expect replies[0].status() == 409 and summary == `{"threshold":20,"findings":1}`
+    }
+  })
+}
+
+// This runs many times, with a crash, a power loss, a full disk or a failed sync at each write.
+test "whatever fails, a release that was acknowledged stands, and blocks the file that clashes" {
+  with_server(() => {
+    (ann, rex) = (researcher("ann"), reviewer("rex"))
+    ids = [submit(ann, "A,0,15,50"), submit(ann, "A,0,16,53")]
+    clients = ids.map(id => rex.with_header("idempotency-key", id))
+    replies = simulate(() => tasks.map_index(2, i => release(clients[i], ids[i])))
+
+    // A reviewer who got no reply can't tell what happened, and so tries again.
+    retries = [0, 1].map(i => release(clients[i], ids[i]).status())
+    expect retries.has(204) and retries.has(409)
+    power_loss()
+    start([])
+    for i, id in ids {
+      if replies[i].end is :status(204) { expect retries[i] == 204 }
+      expect (ann.get("/files/{id}/download").status() == 200) == (retries[i] == 204)
+      expect rex.get("/reviews/{id}").int_at("summary.findings")
+        == if retries[i] == 204 { 0 } else { 1 }
+    }
+  })
+}
+
+// ## Every route
+
+// One researcher, who has a file in each state, and the board.
+fn set_up_customer(name: Str) -> Customer {
+  (owner, rex, chair) = (researcher(name), reviewer("reviewer{name}"), log_in("chair"))
+  ids = ["A,0,15,50", "A,0,16,53", "A,0,17,7", "A,0,18,55"].map(rows => {
+    owner.post("/files?name={name}.csv", csv_of(rows.replace("A", name)), :text).text_at("id")
+  })
+
+  _ = release(rex, ids[0])
+  _ = release(rex, ids[1], with_reason(rex, ids[1]))
+  _ = refuse(rex, ids[2])
+  spare = log_in(name)
+  Customer {
+    people: [owner],
+    staff: [chair, rex],
+    staff_only: ["/reviews/*", "/members/*", "PUT /threshold"],
+    leavers: [(spare, spare.new_request("POST", "/logout", ""))],
+  }
+}
+
+test "each route keeps researchers apart" {
+  set_time_limit(5m)
+  access_test.run(with_server, set_up_customer)
+}
+
+test "no sequence of requests breaks a rule" (seed: request_search.Seed) {
+  request_search.run(with_server, seed, set_up_customer)
+}
+
+test "no researcher can tell whether a waiting file is flagged" {
+  two_worlds.run(with_server, worlds => {
+    (ann, bo) = (researcher("ann"), researcher("bo"))
+    uploaded = worlds.secretly_either(
+      owner: reviewer("rex"),
+      outsiders: [ann, bo, anonymous()],
+      () => upload(ann, "A,0,15,50\nA,0,16,53"),
+      () => upload(ann, "A,0,15,50\nA,0,16,73"),
+    )
+    for outsider in [ann, bo, anonymous()] { _ = release(outsider, uploaded.text_at("id")) }
   })
 }
