@@ -104,6 +104,14 @@ test "a file that isn't a count table is refused, with the line at fault" {
   })
 }
 
+test "a file may have 1 MiB" {
+  with_server(() => {
+    (ann, text) = (researcher("ann"), csv_of("A,0,15,40"))
+    expect ann.post("/files", text.pad_end(1 << 20, '\n'), :text).status() == 201
+    expect ann.post("/files", text.pad_end((1 << 20) + 1, '\n'), :text).status() == 413
+  })
+}
+
 // ## The evidence
 
 fn submit(client: TestClient, rows: Str) -> Text { upload(client, rows).text_at("id") }
@@ -136,6 +144,17 @@ test "the evidence comes a page at a time, and follows the threshold" {
 
     _ = set_threshold(log_in("chair"), 2)
     expect rex.get("/reviews/{id}").int_at("summary.findings") == 1
+  })
+}
+
+test "a page of very wide rows ends early, and the next one goes on from there" {
+  with_server(() => {
+    codes = List.filled_by(10_000, i => "{i.zero_pad(60)}")
+    inner = codes[..6].map(code => "{code},0,,50").join("\n")
+    (id, rex) = (submit(researcher("ann"), "{codes.join(";")},0,,53\n{inner}"), reviewer("rex"))
+    first = rex.get("/reviews/{id}")
+    expect first.int_at("findings.size") == 4 and first.int_at("next") == 4
+    expect rex.get("/reviews/{id}?from=4").int_at("findings.size") == 2
   })
 }
 

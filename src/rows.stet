@@ -75,8 +75,11 @@ fn Row.has_areas_of(self, inner: Row) -> Bool {
     invariant every i in 0..done { @areas.has(inner.areas[i]) }
     invariant every i in 0..at { done > 0 and @areas[i] <= inner.areas[done - 1] }
 
-    if @areas.get(at) != area { at += @areas[at..].partition_point(own => own < area) }
-    if @areas.get(at) != area { return false }
+    if @areas.get(at) != area {
+      at += @areas[at..].partition_point(own => own < area)
+      if @areas.get(at) != area { return false }
+    }
+
     at += 1
   }
 

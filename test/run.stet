@@ -7,7 +7,14 @@ import web
 
 data Login is Json { name: Text, password: Text }
 data Joined is Json { id: Text, token: Text }
+data Uploaded is Json { id: Text }
+data Summary is Json { threshold: Int, findings: Int }
+data Review is Json { summary: Summary }
+data Approval is Json { reason: Text, seen: Summary }
 
+const max_rows = 10_000
+const max_bytes = 1 << 20
+const header = "areas,age_from,age_to,count\n"
 const password = "a long password"
 
 // Starts the server, and waits until it says that it's ready.
@@ -31,7 +38,7 @@ fn start() -> exec.Child {
 // Sends `name`'s password to /join or /login, and returns their client and their id.
 fn sign_in(path: Url, name: Str) -> (web.Client, Text) {
   url = settings.url("URL") else panic("URL isn't set")
-  var client = web.Client { site: web.site(url) }
+  var client = web.Client { site: web.site(url), timeout: 90s }
   joined = client.post_json<Joined>(path, json.encode(Login { name, password }))
   client.auth = web.bearer_from_secret(copy joined.token, url)
   (client, joined.id)
@@ -44,10 +51,54 @@ fn admit(name: Str, role: Str) -> web.Client {
   client
 }
 
+fn upload(client: web.Client, text: Str) -> Text {
+  reply = client.post("/files", :bytes("text/csv", text.bytes))
+  json.decode<Uploaded>(reply.body).id
+}
+
+// Releases the file, which must have just this many findings.
+fn release(client: web.Client, id: Str, findings: Int) {
+  seen = client.get_json<Review>("/reviews/{id}?limit=1000").summary
+  if seen.findings != findings {
+    panic("there are {seen.findings} findings, and not {findings}")
+  }
+
+  approval = Approval { reason: "It's a test.", seen }
+  _ = client.post("/reviews/{id}/release", :json(json.encode(approval)))
+}
+
+// The most rows and bytes that a file may have. Each row is for an area of its own.
+fn largest_table(count: Int) -> Text {
+  lines = List.filled_by(max_rows, i => "E{i.zero_pad(8)},0,15,{count}".pad_end(103) + "\n")
+  (header + lines.join("")).pad_end(max_bytes, '\n')
+}
+
+// Every row is for the same people, with one of ten counts, so 45 million pairs are flagged.
+fn most_flagged_table() -> Text {
+  header + List.filled_by(max_rows, i => "X,0,15,{100 + i % 10}\n").join("")
+}
+
+// One row has 150,000 areas, and 5,000 others are just inside it.
+fn widest_table() -> Text {
+  codes = List.filled_by(150_000, i => "W{i.to_radix(36, 4)}")
+  header + "{codes.join(";")},0,15,105\n" + codes[..5_000].map(code => "{code},0,15,100\n").join("")
+}
+
 fn main() {
+  var server = start()
+  (ann, rex) = (admit("ann", "researcher"), admit("rex", "reviewer"))
+  largest = largest_table(50)
+  (first, second) = (upload(ann, largest), upload(ann, largest_table(53)))
+  release(rex, first, findings: 0)
+
+  // The release is really on the disk, and counts against the file that was waiting.
+  _ = exec.stop(server, :kill, 0s)
   server = start()
-  ann = admit("ann", "researcher")
-  _ = ann.post("/files", :bytes("text/csv", "areas,age_from,age_to,count\nA,0,15,40\n".bytes))
+  if ann.get("/files/{first}/download").body != largest.bytes { panic("the file has changed") }
+  release(rex, second, findings: max_rows)
+
+  release(rex, upload(ann, most_flagged_table()), findings: 45_000_000)
+  release(rex, upload(ann, widest_table()), findings: 5_000)
 
   if exec.stop(server, :term, 10s) is not :exited(0) { panic("the server didn't stop cleanly") }
 }
