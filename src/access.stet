@@ -82,6 +82,14 @@ pub type Review {
 // Runs the checks afresh: as things stand if the file is waiting, and otherwise as they stood when
 // it was decided. `skip` and `limit` choose the page of findings to keep.
 pub fn State.review(self, by: Reviewer, id: Str, skip: Size = 0, limit: Size = 0) -> Review {
+  claim if succeeds {
+    result.id == id and @files.row(id) == result.file and result.file.owner != by.caller.id
+  }
+
+  claim if succeeds {
+    result.screening.rows.value == count_table.parse(result.file.text.value)
+  }
+
   file = @file_to_review(by.caller.id, id)
   rows = count_table.parse(file.text.value) catch _ { panic("a file is read before it's saved") }
   earlier = @releases.all().limit(file.decision?.earlier_releases else @releases.size()).values()

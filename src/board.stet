@@ -48,7 +48,7 @@ fn show_threshold(_: Researcher) -> Policy { Policy { threshold: database.state(
 
 fn set_threshold(chair: Chair, request: Request, policy: Policy) -> Response {
   database.write(request, chair, (state, tx) => {
-    state.threshold = policy.threshold
+    state.set_threshold(tx, policy.threshold)
     tx.log_after_commit("the threshold is now {policy.threshold}")
     http.json_of(200, policy)
   })

@@ -10,7 +10,7 @@ import ./count_table
 import ./paging { Paging }
 import ./roles { Researcher, Reviewer, Role }
 import ./rows { Threshold }
-import ./screening { Screening, Summary, Table }
+import ./screening { Screening, Summary, Table, is_safe }
 
 // A name goes into a download's header, so it's kept to characters that are safe there.
 pub type FileName = Text
@@ -76,7 +76,7 @@ data Release { file_id: Text, rows: Table }
 
 // The tables are private, so a route reaches a file only through this module's functions.
 pub type State {
-  pub threshold: Threshold = 10,
+  pub readonly threshold: Threshold = 10,
   files: store.Table<Text, File, store.InMemory, FileIndexes> = store.Table(),
   releases: store.Table<Int, Release> = store.Table(),  // numbered from 1
 }
@@ -88,12 +88,14 @@ pub const database = saved_state.Database<State>.new()
 pub State is saved_state.Stored {
   keeps_members = true
 
-  // This runs after every change. If a rule is broken, nothing is saved.
+  // These are checked after every change, and proved for every route, even one that's added later.
   fn rules(before: State, after: State, edit tx: Tx) {
     State { threshold, files, releases } = after
 
     is_chair = tx.role >= Role.chair.rank
-    tx.guard_rule("only the chair sets the threshold", is_chair or threshold == before.threshold)
+    kept_threshold =
+      tx.keeps_rule("only the chair sets the threshold", is_chair or threshold == before.threshold)
+    proved require kept_threshold
 
     is_untouched = files.all_changes(before.files, (_, old_file, new_file) => {
       earlier = old_file else return true
@@ -102,13 +104,16 @@ pub State is saved_state.Stored {
         and earlier == File { ..later, decision: none }
     })
 
-    tx.guard_rule("a file is never edited or removed, and a decision is final", is_untouched)
+    kept_is_untouched =
+      tx.keeps_rule("a file is never edited or removed, and a decision is final", is_untouched)
+    proved require kept_is_untouched
 
     is_own = files.all_changes(before.files, (_, old_file, new_file) => {
       old_file is not none or (new_file?.owner == tx.user_id and tx.role >= Role.researcher.rank)
     })
 
-    tx.guard_rule("a file belongs to the researcher who uploaded it", is_own)
+    kept_is_own = tx.keeps_rule("a file belongs to the researcher who uploaded it", is_own)
+    proved require kept_is_own
 
     is_reviewed = files.all_changes(before.files, (_, _, new_file) => {
       file = new_file else return true
@@ -116,26 +121,37 @@ pub State is saved_state.Stored {
       decision.reviewer == tx.user_id and tx.role >= Role.reviewer.rank and file.owner != tx.user_id
     })
 
-    tx.guard_rule("a decision is a reviewer's, on someone else's file", is_reviewed)
+    kept_is_reviewed =
+      tx.keeps_rule("a decision is a reviewer's, on someone else's file", is_reviewed)
+    proved require kept_is_reviewed
 
     has_reason = files.all_changes(before.files, (_, _, new_file) => {
       decision = new_file?.decision else return true
       decision.verdict is :released(0) or decision.reason is not none
     })
 
-    tx.guard_rule("only the release of an unflagged file needs no reason", has_reason)
+    kept_has_reason =
+      tx.keeps_rule("only the release of an unflagged file needs no reason", has_reason)
+    proved require kept_has_reason
 
     is_listed = files.all_changes(before.files, (id, _, new_file) => {
       new_file?.status() != :released or releases.get(before.releases.size() + 1)?.file_id == id
     })
 
-    tx.guard_rule("a released file becomes the next release", is_listed)
+    kept_is_listed = tx.keeps_rule("a released file becomes the next release", is_listed)
+    proved require kept_is_listed
 
-    tx.guard_rule(
+    kept_releases = tx.keeps_rule(
       "a release is never forgotten",
       releases.all_old_rows(before.releases, _ => false),
     )
+    proved require kept_releases
   }
+}
+
+pub fn State.set_threshold(edit self, tx: Tx, threshold: Threshold) {
+  if tx.role < Role.chair.rank { fail error.forbidden() }
+  @threshold = threshold
 }
 
 // Checks a file that hasn't been saved yet, and returns how many findings it has.
@@ -178,6 +194,35 @@ pub fn State.refuse(edit self, tx: Tx, id: Str, reason: Reason) {
 // writers wait. They're finished here, against any release that has been saved in between.
 // `seen` is the evidence that the reviewer gave `reason` for.
 pub fn State.release(edit self, tx: Tx, review: Review, reason: Reason?, seen: Summary?) {
+  spec rows = review.screening.rows
+  spec is_flagged = not is_safe(rows.value, (old self).released_tables(), old @threshold)
+
+  // A flagged file leaves only with a reason, which is recorded with the summary it was given for.
+  claim if succeeds {
+    @files.row(review.id)?.decision is some(recorded)
+      and recorded.reason == reason
+      and recorded.verdict is :released(findings)
+      and (findings > 0) == is_flagged
+      and (not is_flagged
+        or (reason is not none
+          and seen is some(summary)
+          and summary.findings == findings
+          and summary.threshold == @threshold))
+  }
+
+  // Its rows count against every later file.
+  claim if succeeds { @releases.row(@releases.size())?.rows == rows }
+
+  // A safe file isn't held back.
+  claim if tx.role >= Role.reviewer.rank
+      and (old @files).row(review.id) is some(waiting)
+      and waiting.decision is none
+      and waiting.owner != tx.user_id
+      and review.screening.threshold == @threshold
+      and not is_flagged {
+    succeeds
+  }
+
   file = @file_to_decide(tx, review.id)
   var screening = copy review.screening
   if screening.threshold != @threshold { fail evidence_changed() }
@@ -207,6 +252,10 @@ fn evidence_changed() -> error.Error {
 }
 
 fn State.released_tables(self) -> List<Table> {
+  claim every number: Int {
+    if @releases.row(number) is some(release) { result.has(release.rows) }
+  }
+
   @releases.all().values().map(release => release.rows)
 }
 
