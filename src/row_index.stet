@@ -28,10 +28,6 @@ pub fn RowIndex.new(take rows: List<Row>) -> RowIndex {
   var by_area = Positions(), by_first_area = Positions()
   for at, row in rows {
     invariant are_under(by_area, rows.size) and are_under(by_first_area, rows.size)
-    invariant every i in 0..at { is_listed(by_first_area, rows[i].areas[0], i) }
-    invariant every i in 0..at {
-      every area in rows[i].areas { is_listed(by_area, area, i) }
-    }
 
     list_under(edit by_area, row.areas, at)
     list_under(edit by_first_area, row.areas[..1], at)

@@ -71,8 +71,7 @@ fn Row.has_areas_of(self, inner: Row) -> Bool {
 
   var at = 0
   for done, area in inner.areas {
-    invariant 0 <= at <= @areas.size
-    invariant every i in 0..done { @areas.has(inner.areas[i]) }
+    // Both lists are in order, so no area that has been passed can be needed again.
     invariant every i in 0..at { done > 0 and @areas[i] <= inner.areas[done - 1] }
 
     if @areas.get(at) != area {

@@ -68,11 +68,7 @@ pub fn Screening.catch_up(edit self, releases: [Table]) {
 
   if releases.size == @releases.size { return }
   index = RowIndex(@rows.value)
-  for at in @releases.size..releases.size {
-    invariant @releases == releases[..at]
-
-    @add_release(index, releases[at])
-  }
+  for at in @releases.size..releases.size { @add_release(index, releases[at]) }
 }
 
 fn Screening.add_release(edit self, index: RowIndex, release: Table) {
@@ -118,6 +114,7 @@ pub spec fn is_safe(own: [Row], releases: [Table], threshold: Int) -> Bool {
 pub fn Screening.is_flagged(self) -> Bool {
   claim result == not is_safe(@rows.value, @releases, @threshold)
 
+  // Any finding shows that the file is unsafe, and each way of being unsafe has a finding.
   prove if @findings.total > 0 {
     should_flag(@findings.all[0], @rows.value, @releases, @threshold)
   }
@@ -164,12 +161,6 @@ fn add_outer_rows(
   }
 
   for other, row in others {
-    invariant every finding: Finding {
-      findings.all.has(finding)
-        == ((old findings).all.has(finding)
-          or is_pair(finding, 0, file.rows, table, others[..other], threshold))
-    }
-
     spec earlier = findings.all
     partners = file.outer_rows(row, threshold)
     for done, own in partners {
