@@ -1,5 +1,4 @@
 // The routes by which the chair runs the board.
-import error
 import json { Json }
 import server/http { Request, Response }
 import server/members
@@ -28,14 +27,11 @@ fn list_members(_: Chair, paging: Paging) -> MemberList {
   MemberList { members: views, next: page.next }
 }
 
-data NewRole is Json { role: Role }
+// No chair can change another's role, so making someone a chair couldn't be undone.
+type GivenRole = Role where it != :chair, "must be applicant, researcher or reviewer"
+data NewRole is Json { role: GivenRole }
 
 fn set_role(chair: Chair, request: Request, id: Str, new: NewRole) -> Response {
-  // No chair can change another's role, so this couldn't be undone.
-  if new.role == :chair {
-    fail error.forbidden("only the server's operator can add a chair")
-  }
-
   database.write(request, chair, (_, tx) => {
     members.set_role(edit tx, id, new.role.rank, members.as_staff(chair), database)
     http.empty(204)

@@ -56,7 +56,7 @@ test "only the chair sees members and gives roles, and can't add a chair" {
     ((rex, _), (_, id)) = (admit("rex", :reviewer), admit("ann", :researcher))
     expect rex.get("/members").status() == 403
     expect set_role(rex, id, :reviewer).status() == 403
-    expect set_role(log_in("chair"), id, :chair).status() == 403
+    expect set_role(log_in("chair"), id, :chair).status() == 400
     expect set_role(log_in("chair"), "nobody", :reviewer).status() == 404
   })
 }
