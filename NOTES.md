@@ -20,3 +20,23 @@
 5. A flagged file leaves only with a reviewer's recorded reason, given for the evidence as it stands.
 6. The file that leaves is the one that was uploaded, byte for byte, and a decision is final.
 7. A researcher sees no evidence, and nothing of anyone else's files.
+
+## Other rules
+- Anyone can join, but is an applicant until the chair gives them a role. Making someone an applicant
+  again ends their access. Accounts and files are never deleted, and no route changes a password.
+- Only the server's operator adds a chair, by starting it with a new `CHAIR_NAME`.
+- The threshold is at least 2. Changing it applies to waiting files, and leaves decisions as they are.
+- Two rows for the same areas and ages are nested, so they're flagged if their counts differ a little.
+- Waiting and refused files aren't compared with each other, or held against a release.
+- A pair that's wholly in earlier releases isn't held against a new file.
+- An area's code is 1 to 64 letters, digits, `-` or `_`. Case, order, repeats and spaces around a
+  code don't matter, but `01` and `1` are different areas.
+- Ages go from 0 to 120, and 120 stands for everyone that old or older. So `0,120` contains `85,`.
+- A table needs at least one row. Blank lines are skipped, and a comment or an extra column is refused.
+- A file's name is 1 to 100 letters, digits, `.`, `-` or `_`, and is `table.csv` if none is given.
+- A researcher may have 100 files waiting, and can't withdraw one.
+- A researcher isn't told whether a file is flagged, but does see the reason for a decision, so a
+  reviewer shouldn't quote a small count in it.
+- A refusal always needs a reason. A reason has at least one letter, and at most 4,000 characters.
+- A waiting file's evidence is worked out afresh each time. A decided file's is as it stood then.
+- A page of findings ends early once it shows 2 MiB of area codes.
