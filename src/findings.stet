@@ -14,6 +14,7 @@ pub type Findings {
   pub readonly all: ProofOnly<List<Finding>> = proof_only([]),
 }
   claim @total == @all.size
+  claim @all.all_distinct(finding => finding)
   claim @page.size == min(max(@total - @skip, 0), @limit)
   claim every i in 0..@page.size { @page[i] == @all[@skip + i] }
 
@@ -25,6 +26,7 @@ pub fn Findings.new(skip: Size, limit: Size) -> Findings {
 }
 
 pub fn Findings.add(edit self, finding: Finding) {
+  proved require not @all.has(finding)
   claim @all == old @all + [finding]
 
   if @total >= @skip and @page.size < @limit { @page.push(finding) }

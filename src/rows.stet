@@ -17,6 +17,8 @@ pub data Row { line: Size, areas: List<Text>, age_from: Age, age_to: Age, count:
     and age_from <= age_to
     and every i in 1..areas.size { areas[i - 1] < areas[i] }
 
+pub proof fn areas_are_distinct(row: Row) { claim row.areas.all_distinct(area => area) }
+
 // ## What the spec says
 
 pub spec fn is_small_group(people: Int, threshold: Int) -> Bool { 0 < people < threshold }

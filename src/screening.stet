@@ -154,6 +154,7 @@ fn add_outer_rows(
   table: Size,
   threshold: Threshold,
 ) {
+  proved require has_no_pair(findings.all, 0, table)
   claim every finding: Finding {
     findings.all.has(finding)
       == ((old findings).all.has(finding)
@@ -161,6 +162,12 @@ fn add_outer_rows(
   }
 
   for other, row in others {
+    invariant every finding: Finding {
+      findings.all.has(finding)
+        == ((old findings).all.has(finding)
+          or is_pair(finding, 0, file.rows, table, others[..other], threshold))
+    }
+
     spec earlier = findings.all
     partners = file.outer_rows(row, threshold)
     for done, own in partners {
@@ -187,6 +194,7 @@ fn add_inner_rows(
   table: Size,
   threshold: Threshold,
 ) {
+  proved require has_no_pair(findings.all, table, 0)
   claim every finding: Finding {
     findings.all.has(finding)
       == ((old findings).all.has(finding)
@@ -194,7 +202,25 @@ fn add_inner_rows(
   }
 
   for other, row in others {
-    for own in file.inner_rows(row, threshold) {
+    invariant every finding: Finding {
+      findings.all.has(finding)
+        == ((old findings).all.has(finding)
+          or is_pair(finding, table, others[..other], 0, file.rows, threshold))
+    }
+
+    spec earlier = findings.all
+    partners = file.inner_rows(row, threshold)
+    for done, own in partners {
+      invariant every finding: Finding {
+        findings.all.has(finding)
+          == (earlier.has(finding)
+            or (finding is :small_difference(outer, inner)
+              and outer.table == table
+              and outer.at == other
+              and inner.table == 0
+              and partners[..done].has(inner.at)))
+      }
+
       findings.add(:small_difference(Place { table, at: other }, Place { table: 0, at: own }))
     }
   }
@@ -214,6 +240,14 @@ spec fn is_pair(
     and inner.table == inner_table
     and inner.at < inner_rows.size
     and is_revealing(outer_rows[outer.at], inner_rows[inner.at], threshold)
+}
+
+spec fn has_no_pair(all: [Finding], outer_table: Int, inner_table: Int) -> Bool {
+  every finding in all {
+    if finding is :small_difference(outer, inner) {
+      outer.table != outer_table or inner.table != inner_table
+    }
+  }
 }
 
 spec fn has_pair(
