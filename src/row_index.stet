@@ -1,6 +1,6 @@
 // Finds the rows of one table that reveal a small group together with a given row, without trying
 // them all. It relies on one fact: the outer row of a nested pair has the inner row's first area.
-import ./rows { Row, Threshold, areas_are_distinct, is_revealing }
+import ./rows { Row, Threshold, areas_are_distinct, inner_count, is_revealing, outer_count }
 
 // Positions in `rows`, by area.
 type Positions = Map<Text, List<Size>>
@@ -76,6 +76,9 @@ pub fn RowIndex.outer_rows(self, inner: Row, threshold: Threshold) -> List<Size>
   claim every at in result { at < @rows.size }
   claim every at in 0..@rows.size { result.has(at) == is_revealing(@rows[at], inner, threshold) }
   claim result.all_distinct(at => at)
+  claim result.size == outer_count(@rows, inner, threshold) by {
+    one_for_each(result, @rows, row => is_revealing(row, inner, threshold))
+  }
 
   candidates = @by_area.get(inner.areas[0]) else return []
   candidates.filter(at => @rows[at].reveals_with(inner, threshold))
@@ -86,6 +89,9 @@ pub fn RowIndex.inner_rows(self, outer: Row, threshold: Threshold) -> List<Size>
   claim every at in result { at < @rows.size }
   claim every at in 0..@rows.size { result.has(at) == is_revealing(outer, @rows[at], threshold) }
   claim result.all_distinct(at => at)
+  claim result.size == inner_count(@rows, outer, threshold) by {
+    one_for_each(result, @rows, row => is_revealing(outer, row, threshold))
+  }
 
   proof areas_are_distinct(outer)
   var found = List<Size>()
@@ -110,4 +116,17 @@ pub fn RowIndex.inner_rows(self, outer: Row, threshold: Threshold) -> List<Size>
   }
 
   found
+}
+
+// A list that has the position of each matching row once is as long as there are such rows.
+proof fn one_for_each(found: [Size], rows: [Row], matches: fn(Row) -> Bool) {
+  require found.all_distinct(at => at), every at in found { at < rows.size }
+  require every at in 0..rows.size { found.has(at) == matches(rows[at]) }
+  claim found.size == rows.count(matches)
+  decreases rows.size
+
+  if rows.size == 0 { return }
+  last = rows.size - 1
+  rest = if found.find_where(at => at == last) is some(i) { found.without(i) } else { found }
+  one_for_each(rest, rows[..last], matches)
 }

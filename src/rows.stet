@@ -33,6 +33,16 @@ pub spec fn is_revealing(outer: Row, inner: Row, threshold: Int) -> Bool {
   is_nested(outer, inner) and is_small_group(outer.count - inner.count, threshold)
 }
 
+// How many of `rows` reveal a small group when `inner` is taken from them.
+pub spec fn outer_count(rows: [Row], inner: Row, threshold: Int) -> Int {
+  rows.count(outer => is_revealing(outer, inner, threshold))
+}
+
+// How many of `rows` reveal a small group when they're taken from `outer`.
+pub spec fn inner_count(rows: [Row], outer: Row, threshold: Int) -> Int {
+  rows.count(inner => is_revealing(outer, inner, threshold))
+}
+
 spec fn counts_person(row: Row, area: Text, age: Int) -> Bool {
   row.areas.has(area) and row.age_from <= age <= row.age_to
 }

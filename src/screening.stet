@@ -2,7 +2,7 @@
 import json { Json }
 import ./findings { Finding, Findings, Place }
 import ./row_index { RowIndex }
-import ./rows { Row, Threshold, is_revealing, is_small_group }
+import ./rows { Row, Threshold, inner_count, outer_count, is_revealing, is_small_group }
 
 pub type Table = Frozen<List<Row>>
 
@@ -17,6 +17,7 @@ pub type Screening {
   claim every finding: Finding {
     @findings.all.has(finding) == should_flag(finding, @rows.value, @releases, @threshold)
   }
+  claim @findings.total == finding_count(@rows.value, @releases, @threshold)
 
 pub spec fn should_flag(finding: Finding, own: [Row], releases: [Table], threshold: Int) -> Bool {
   match finding {
@@ -36,6 +37,20 @@ spec fn row_in(own: [Row], releases: [Table], place: Place) -> Row? {
   }
 }
 
+// How many small counts the file has, and how many revealing pairs it has a row in.
+pub spec fn finding_count(own: [Row], releases: [Table], threshold: Int) -> Int {
+  own.count(row => is_small_group(row.count, threshold))
+    + own.sum(row => outer_count(own, row, threshold))
+    + releases.sum(release => count_against(own, release.value, threshold))
+}
+
+spec fn count_against(own: [Row], release: [Row], threshold: Int) -> Int {
+  claim result >= 0
+
+  release.sum(row => outer_count(own, row, threshold))
+    + release.sum(row => inner_count(own, row, threshold))
+}
+
 // Checks the file by itself. `skip` and `limit` choose the page of findings to keep.
 pub fn Screening.new(
   rows: Table,
@@ -47,6 +62,7 @@ pub fn Screening.new(
 
   var findings = Findings(skip, limit)
   for at, row in rows.value {
+    invariant findings.total == rows.value[..at].count(own => is_small_group(own.count, threshold))
     invariant every finding: Finding {
       findings.all.has(finding)
         == (finding is :small_count(i)
@@ -161,7 +177,12 @@ fn add_outer_rows(
         or is_pair(finding, 0, file.rows, table, others, threshold))
   }
 
+  claim findings.total
+    == (old findings).total + others.sum(row => outer_count(file.rows, row, threshold))
+
   for other, row in others {
+    invariant findings.total
+      == (old findings).total + others[..other].sum(row => outer_count(file.rows, row, threshold))
     invariant every finding: Finding {
       findings.all.has(finding)
         == ((old findings).all.has(finding)
@@ -171,6 +192,7 @@ fn add_outer_rows(
     spec earlier = findings.all
     partners = file.outer_rows(row, threshold)
     for done, own in partners {
+      invariant findings.total == earlier.size + done
       invariant every finding: Finding {
         findings.all.has(finding)
           == (earlier.has(finding)
@@ -201,7 +223,12 @@ fn add_inner_rows(
         or is_pair(finding, table, others, 0, file.rows, threshold))
   }
 
+  claim findings.total
+    == (old findings).total + others.sum(row => inner_count(file.rows, row, threshold))
+
   for other, row in others {
+    invariant findings.total
+      == (old findings).total + others[..other].sum(row => inner_count(file.rows, row, threshold))
     invariant every finding: Finding {
       findings.all.has(finding)
         == ((old findings).all.has(finding)
@@ -211,6 +238,7 @@ fn add_inner_rows(
     spec earlier = findings.all
     partners = file.inner_rows(row, threshold)
     for done, own in partners {
+      invariant findings.total == earlier.size + done
       invariant every finding: Finding {
         findings.all.has(finding)
           == (earlier.has(finding)
