@@ -98,13 +98,34 @@ fn Screening.add_release(edit self, index: RowIndex, release: Table) {
   add_inner_rows(edit @findings, index, release.value, @releases.size, @threshold)
 }
 
-// Releases are never taken back, so under one threshold a file's findings can only be added to.
-// Two summaries of the same file are therefore equal only if its findings are.
 pub data Summary { threshold: Int, findings: Int }
 pub Summary is Json
 
 pub fn Screening.summary(self) -> Summary {
+  claim result.threshold == @threshold
+    and result.findings == finding_count(@rows.value, @releases, @threshold)
+
   Summary { threshold: @threshold, findings: @findings.total }
+}
+
+// Releases are never taken back, so under one threshold a file's findings can only be added to. If
+// its summary is still the one that was `seen`, so are its findings, and the rows that they name.
+pub proof fn summary_stands_for_findings(seen: Screening, now: Screening) {
+  require now.rows == seen.rows and seen.releases.is_prefix_of(now.releases)
+  require now.summary() == seen.summary()
+  claim every finding: Finding {
+    now.findings.all.has(finding) == seen.findings.all.has(finding)
+  }
+
+  claim every place: Place {
+    if row_in(seen.rows.value, seen.releases, place) is some(row) {
+      row_in(now.rows.value, now.releases, place) == row
+    }
+  }
+
+  prove every finding in seen.findings.all { now.findings.all.has(finding) }
+
+  pigeonhole(seen.findings.all, finding => finding, now.findings.all)
 }
 
 pub fn Screening.row(self, place: Place) -> Row {
