@@ -78,10 +78,12 @@ pub type Review {
   pub readonly screening: Screening,
   pub readonly table_ids: List<Text>,
 }
+  claim @table_ids.size == @screening.releases.size + 1 and @table_ids[0] == @id
 
 // Runs the checks afresh: as things stand if the file is waiting, and otherwise as they stood when
 // it was decided. `skip` and `limit` choose the page of findings to keep.
 pub fn State.review(self, by: Reviewer, id: Str, skip: Size = 0, limit: Size = 0) -> Review {
+  claim succeeds == (@files.row(id) is some(file) and file.owner != by.caller.id)
   claim if succeeds {
     result.id == id and @files.row(id) == result.file and result.file.owner != by.caller.id
   }
@@ -90,9 +92,25 @@ pub fn State.review(self, by: Reviewer, id: Str, skip: Size = 0, limit: Size = 0
     result.screening.rows.value == count_table.parse(result.file.text.value)
   }
 
+  // A waiting file's evidence is what `State.release` would judge it by now.
+  claim if succeeds and result.file.decision is none {
+    result.screening.threshold == @threshold and result.screening.releases == @history()
+  }
+
+  claim if succeeds and result.file.decision is some(decision) {
+    result.screening.threshold == decision.threshold
+      and result.screening.releases == @history()[..min(decision.earlier_releases, @history().size)]
+  }
+
+  claim if succeeds { result.table_ids[1..].is_prefix_of(@history_ids()) }
+  claim if succeeds {
+    result.screening.findings.skip == skip and result.screening.findings.limit == limit
+  }
+
   file = @file_to_review(by.caller.id, id)
   rows = count_table.parse(file.text.value) catch _ { panic("a file is read before it's saved") }
-  earlier = @releases.all().limit(file.decision?.earlier_releases else @releases.size()).values()
+  releases = @releases.all().values()
+  earlier = releases.first_items(file.decision?.earlier_releases else releases.size)
 
   var screening = Screening(Frozen.of(rows), file.decision?.threshold else @threshold, skip, limit)
   screening.catch_up(earlier.map(release => release.rows))

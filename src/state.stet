@@ -10,7 +10,7 @@ import ./count_table
 import ./paging { Paging }
 import ./roles { Researcher, Reviewer, Role }
 import ./rows { Threshold }
-import ./screening { Screening, Summary, Table, is_safe }
+import ./screening { Screening, Summary, Table, finding_count, is_safe }
 
 // A name goes into a download's header, so it's kept to characters that are safe there.
 pub type FileName = Text
@@ -156,6 +156,10 @@ pub fn State.set_threshold(edit self, tx: Tx, threshold: Threshold) {
 
 // Checks a file that hasn't been saved yet, and returns how many findings it has.
 pub fn State.count_findings(self, text: Str) -> Size {
+  claim if count_table.parse(text) returns rows {
+    succeeds and result == finding_count(rows, @history(), @threshold)
+  }
+
   var screening = Screening(Frozen.of(count_table.parse(text)), @threshold)
   screening.catch_up(@released_tables())
   screening.findings.total
@@ -195,7 +199,7 @@ pub fn State.refuse(edit self, tx: Tx, id: Str, reason: Reason) {
 // `seen` is the evidence that the reviewer gave `reason` for.
 pub fn State.release(edit self, tx: Tx, review: Review, reason: Reason?, seen: Summary?) {
   spec rows = review.screening.rows
-  spec is_flagged = not is_safe(rows.value, (old self).released_tables(), old @threshold)
+  spec is_flagged = not is_safe(rows.value, (old self).history(), old @threshold)
 
   // A flagged file leaves only with a reason, which is recorded with the summary it was given for.
   claim if succeeds {
@@ -251,7 +255,14 @@ fn evidence_changed() -> error.Error {
   )
 }
 
+// The rows of each release, in the order of their numbers.
+spec fn State.history(self) -> [Table] { @releases.entries().map(entry => entry.1.rows) }
+
+// The id of the file behind each of those.
+spec fn State.history_ids(self) -> [Text] { @releases.entries().map(entry => entry.1.file_id) }
+
 fn State.released_tables(self) -> List<Table> {
+  claim result == @history()
   claim every number: Int {
     if @releases.row(number) is some(release) { result.has(release.rows) }
   }
