@@ -134,12 +134,31 @@ pub State is saved_state.Stored {
       tx.keeps_rule("only the release of an unflagged file needs no reason", has_reason)
     proved require kept_has_reason
 
+    has_basis = files.all_changes(before.files, (_, _, new_file) => {
+      decision = new_file?.decision else return true
+      decision.threshold == before.threshold and decision.earlier_releases == before.releases.size()
+    })
+
+    kept_has_basis =
+      tx.keeps_rule("a decision records the threshold and the releases of its time", has_basis)
+    proved require kept_has_basis
+
     is_listed = files.all_changes(before.files, (id, _, new_file) => {
       new_file?.status() != :released or releases.get(before.releases.size() + 1)?.file_id == id
     })
 
     kept_is_listed = tx.keeps_rule("a released file becomes the next release", is_listed)
     proved require kept_is_listed
+
+    is_next = releases.all_changes(before.releases, (number, _, new_release) => {
+      release = new_release else return true
+      number == before.releases.size() + 1
+        and before.files.get(release.file_id)?.status() == :waiting
+        and files.get(release.file_id)?.status() == :released
+    })
+
+    kept_is_next = tx.keeps_rule("a new release is the next, and its file leaves with it", is_next)
+    proved require kept_is_next
 
     kept_releases = tx.keeps_rule(
       "a release is never forgotten",

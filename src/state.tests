@@ -29,12 +29,17 @@ fn refused_by(reviewer: Str) -> File {
   File { ..file_of("ann"), decision }
 }
 
-// Returns whether the rules let `user_id` make this edit, when Ann's file "f" is waiting and her
-// file "old" has been refused, and there has been one release.
+fn released_by(reviewer: Str, findings: Size, reason: Reason?) -> File {
+  File { ..file_of("ann"), decision: decision_by(reviewer, :released(findings), reason) }
+}
+
+// Returns whether the rules let `user_id` make this edit, when Ann's file "f" is waiting, her file
+// "old" has been refused, and her file "first" has been released.
 fn is_allowed(user_id: Str, role: Role, make_edit: fn(edit State)) -> Bool {
   var before = State {}
   before.files.put("f", file_of("ann"))
   before.files.put("old", refused_by("rex"))
+  before.files.put("first", released_by("rex", 0, none))
   before.releases.put(1, release_of("first"))
   var after = copy before, tx = saved_state.fake_tx(user_id, Moment.epoch(), role.rank)
   make_edit(edit after)
@@ -70,8 +75,7 @@ test "only the chair sets the threshold" {
 
 fn may_release(findings: Size, reason: Reason?, listed_id: Str) -> Bool {
   is_allowed("rex", :reviewer, state => {
-    decision = decision_by("rex", :released(findings), reason)
-    state.files.put("f", File { ..file_of("ann"), decision })
+    state.files.put("f", released_by("rex", findings, reason))
     state.releases.put(2, release_of(listed_id))
   })
 }
@@ -85,4 +89,29 @@ test "a released file becomes the next release, which is never forgotten" {
   expect not may_release(0, none, "old")
   expect not is_allowed("cy", :chair, state => state.releases.remove(1))
   expect not is_allowed("cy", :chair, state => state.releases.put(1, release_of("other")))
+}
+
+test "a decision records the threshold and the releases of its time" {
+  right = decision_by("rex", :refused, "No.")
+  decision = each(
+    Decision { ..right, threshold: each(9, 11) },
+    Decision { ..right, earlier_releases: each(0, 2) },
+  )
+  file = File { ..file_of("ann"), decision }
+  expect not is_allowed("rex", :reviewer, state => state.files.put("f", file))
+}
+
+test "a new release is the next, and its file leaves with it" {
+  id = each("f", "old", "first", "nothing")
+  expect not is_allowed("cy", :chair, state => state.releases.put(2, release_of(id)))
+  expect not is_allowed("rex", :reviewer, state => {
+    state.files.put("f", released_by("rex", 0, none))
+    state.releases.put(2, release_of("f"))
+    state.releases.put(each(0, 3), release_of("f"))
+  })
+}
+
+test "a file isn't released without becoming a release" {
+  file = released_by("rex", 0, none)
+  expect not is_allowed("rex", :reviewer, state => state.files.put("f", file))
 }
