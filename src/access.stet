@@ -78,6 +78,7 @@ pub type Review {
   pub readonly screening: Screening,
   pub readonly table_ids: List<Text>,
 }
+  claim @file.has_rows(@screening.rows)
   claim @table_ids.size == @screening.releases.size + 1 and @table_ids[0] == @id
 
 // Runs the checks afresh: as things stand if the file is waiting, and otherwise as they stood when
@@ -86,10 +87,6 @@ pub fn State.review(self, by: Reviewer, id: Str, skip: Size = 0, limit: Size = 0
   claim succeeds == (@files.row(id) is some(file) and file.owner != by.caller.id)
   claim if succeeds {
     result.id == id and @files.row(id) == result.file and result.file.owner != by.caller.id
-  }
-
-  claim if succeeds {
-    result.screening.rows.value == count_table.parse(result.file.text.value)
   }
 
   // A waiting file's evidence is what `State.release` would judge it by now.
@@ -108,7 +105,7 @@ pub fn State.review(self, by: Reviewer, id: Str, skip: Size = 0, limit: Size = 0
   }
 
   file = @file_to_review(by.caller.id, id)
-  rows = count_table.parse(file.text.value) catch _ { panic("a file is read before it's saved") }
+  rows = count_table.try_parse(file.text.value) else panic("a file is read before it's saved")
   releases = @releases.all().values()
   earlier = releases.first_items(file.decision?.earlier_releases else releases.size)
 

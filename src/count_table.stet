@@ -30,6 +30,11 @@ pub fn parse(text: Str) -> List<Row> {
   table
 }
 
+// Claims use this one, since it has a value for every text.
+pub fn try_parse(text: Str) -> List<Row>? {
+  parse(text) catch _ { return none }
+}
+
 fn next_line(edit reader: csv.Reader) -> Bool {
   reader.next() catch e { fail bad_table(e.line, e.kind.message()) }
 }

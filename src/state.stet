@@ -57,6 +57,11 @@ pub fn File.status(self) -> Status {
   }
 }
 
+// Whether `rows` are what's read from the file's text.
+spec fn File.has_rows(self, rows: Table) -> Bool {
+  count_table.try_parse(@text.value) == rows.value
+}
+
 data FileIndexes {
   owner: store.Index<Text>,
   status: store.Index<Text>,
@@ -165,6 +170,26 @@ pub State is saved_state.Stored {
       releases.all_old_rows(before.releases, _ => false),
     )
     proved require kept_releases
+
+    // Checking this would mean running the checks again while other writers wait, so it's only
+    // proved. package.stet lets no route skip the proofs.
+    if not tx.skips_proof {
+      proved require releases_are_judged(before, after)
+    }
+  }
+}
+
+// Whenever a file is released, the rows that are kept for later checks are those in its text, and
+// its verdict has the true count of their findings, by every earlier release and the threshold.
+spec fn releases_are_judged(before: State, after: State) -> Bool {
+  every id: Text {
+    if before.files.row(id)?.decision is none
+        and after.files.row(id) is some(file)
+        and file.decision?.verdict is :released(findings) {
+      after.releases.row(before.releases.size() + 1) is some(release)
+        and file.has_rows(release.rows)
+        and findings == finding_count(release.rows.value, before.history(), before.threshold)
+    }
   }
 }
 
@@ -209,6 +234,17 @@ pub fn State.add_file(
 }
 
 pub fn State.refuse(edit self, tx: Tx, id: Str, reason: Reason) {
+  claim succeeds
+    == (tx.role >= Role.reviewer.rank
+      and (old @files).row(id) is some(waiting)
+      and waiting.decision is none
+      and waiting.owner != tx.user_id)
+  claim if succeeds {
+    @files.row(id)?.decision is some(recorded)
+      and recorded.verdict is :refused
+      and recorded.reason == reason
+  }
+
   file = @file_to_decide(tx, id)
   @files.put(id, File { ..file, decision: @decision(tx, :refused, reason) })
 }
@@ -233,6 +269,15 @@ pub fn State.release(edit self, tx: Tx, review: Review, reason: Reason?, seen: S
           and summary.threshold == @threshold))
   }
 
+  // The decision says what the file was judged by, which is how things stand in this change.
+  claim if succeeds {
+    @files.row(review.id)?.decision is some(recorded)
+      and recorded.threshold == old @threshold
+      and recorded.earlier_releases == (old @releases).size()
+      and recorded.verdict is :released(findings)
+      and findings == finding_count(rows.value, (old self).history(), old @threshold)
+  }
+
   // Its rows count against every later file.
   claim if succeeds { @releases.row(@releases.size())?.rows == rows }
 
@@ -247,6 +292,7 @@ pub fn State.release(edit self, tx: Tx, review: Review, reason: Reason?, seen: S
   }
 
   file = @file_to_decide(tx, review.id)
+  if file.text != review.file.text { panic("a file is never edited") }
   var screening = copy review.screening
   if screening.threshold != @threshold { fail evidence_changed() }
   screening.catch_up(@released_tables())

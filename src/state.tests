@@ -1,5 +1,6 @@
 // These tests break each rule in `State.rules` on purpose. The routes never do, so nothing else
-// would notice if a rule were weakened or removed.
+// would notice if a rule were weakened or removed. `releases_are_judged` never runs, so these files
+// need no real rows.
 
 fn file_of(owner: Str) -> File {
   File {
