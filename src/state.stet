@@ -1,6 +1,6 @@
 // The stored data, and the rules that every change to it has to follow. access.stet says who may
 // see what.
-part access
+part access, audit
 
 import error
 import unicode
@@ -171,10 +171,14 @@ pub State is saved_state.Stored {
     )
     proved require kept_releases
 
-    // Checking this would mean running the checks again while other writers wait, so it's only
+    // Checking these would mean running the checks again while other writers wait, so they're only
     // proved. package.stet lets no route skip the proofs.
     if not tx.skips_proof {
       proved require releases_are_judged(before, after)
+      proved require if before.is_numbered() { is_next_state(before, after) }
+
+      // Those two are all that it takes to keep the record sound.
+      proof stays_sound(before, after)
     }
   }
 }
