@@ -31,6 +31,98 @@ spec fn State.agrees_with(self, id: Text, file: File, decision: Decision) -> Boo
 
 pub proof fn new_state_is_sound() { claim State {}.is_sound() }
 
+// ## The harm that must never happen
+
+// The decision by which a file has left, if it has.
+spec fn State.exit_of(self, id: Text) -> Decision? {
+  decision = try @files.row(id)?.decision
+  if decision.verdict is :released(_) { decision } else { none }
+}
+
+spec fn State.is_read_as(self, id: Text, rows: Table) -> Bool {
+  @files.row(id) is some(file) and file.has_rows(rows)
+}
+
+// A file that has left with no reason exposes no small group, by the threshold of its time: not by
+// itself, and not together with any file that left before it.
+pub proof fn nothing_leaves_unexplained(state: State, id: Text, exit: Decision, rows: Table) {
+  require state.is_sound(), state.exit_of(id) == exit, state.is_read_as(id, rows)
+  require exit.reason is none
+  claim is_safe(rows.value, [], exit.threshold)
+  claim every other_id: Text {
+    every other_rows: Table {
+      if state.exit_of(other_id) is some(other)
+          and other.earlier_releases < exit.earlier_releases
+          and state.is_read_as(other_id, other_rows) {
+        is_safe(rows.value, [other_rows], exit.threshold)
+      }
+    }
+  }
+
+  history_is_by_number(state)
+  release = state.releases.row(exit.earlier_releases + 1) else return
+  no_findings_means_safe(
+    release.rows.value,
+    state.history()[..exit.earlier_releases],
+    exit.threshold,
+  )
+}
+
+// Of two files that have left, one left before the other, so the claim above covers every pair.
+pub proof fn releases_never_tie(state: State, id: Text, other_id: Text) {
+  require state.is_sound(), id != other_id
+  claim if state.exit_of(id) is some(exit) and state.exit_of(other_id) is some(other) {
+    exit.earlier_releases != other.earlier_releases
+  }
+}
+
+// ## The evidence that's shown
+
+// However much has happened since, a released file's evidence has as many findings as it left with.
+pub proof fn evidence_matches_verdict(
+  state: State,
+  by: Reviewer,
+  id: Str,
+  skip: Size,
+  limit: Size,
+) {
+  require state.is_sound()
+  claim if state.review(by, id, skip, limit) returns review
+      and review.file.decision?.verdict is :released(findings) {
+    review.screening.findings.total == findings
+  }
+}
+
+// If a waiting file's summary is the same as when a reviewer looked, so are its findings.
+pub proof fn reason_is_for_what_was_seen(
+  then: State,
+  now: State,
+  by: Reviewer,
+  id: Str,
+  skip: Size,
+  limit: Size,
+) {
+  require then.history().is_prefix_of(now.history()),
+    identical(then.files.row(id), now.files.row(id))
+  claim if then.review(by, id, skip, limit) returns seen
+      and now.review(by, id) returns judged
+      and judged.file.decision is none
+      and judged.screening.summary() == seen.screening.summary() {
+    every finding: Finding {
+      judged.screening.findings.all.has(finding) == seen.screening.findings.all.has(finding)
+    }
+  }
+
+  if then.review(by, id, skip, limit) returns seen
+      and now.review(by, id) returns judged
+      and judged.file.decision is none
+      and judged.screening.summary() == seen.screening.summary() {
+    summary_stands_for_findings(seen.screening, judged.screening)
+  }
+}
+
+// ## Why every change keeps the record sound
+
 // In a state that's numbered, a release's place in the history is its number.
 proof fn history_is_by_number(state: State) {
   require state.is_numbered()

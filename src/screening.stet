@@ -148,6 +148,18 @@ pub spec fn is_safe(own: [Row], releases: [Table], threshold: Int) -> Bool {
   }
 }
 
+pub proof fn no_findings_means_safe(own: [Row], releases: [Table], threshold: Int) {
+  claim if finding_count(own, releases, threshold) == 0 { is_safe(own, releases, threshold) }
+
+  if finding_count(own, releases, threshold) != 0 { return }
+  prove every release in releases { count_against(own, release.value, threshold) == 0 }
+  prove every release in releases {
+    every other in release.value {
+      outer_count(own, other, threshold) == 0 and inner_count(own, other, threshold) == 0
+    }
+  }
+}
+
 pub fn Screening.is_flagged(self) -> Bool {
   claim result == not is_safe(@rows.value, @releases, @threshold)
 

@@ -7,10 +7,14 @@ import unicode
 import server/saved_state { Tx }
 import server/store
 import ./count_table
+import ./findings { Finding }
 import ./paging { Paging }
 import ./roles { Researcher, Reviewer, Role }
 import ./rows { Threshold }
-import ./screening { Screening, Summary, Table, finding_count, is_safe }
+import ./screening {
+  Screening, Summary, Table, finding_count, is_safe, no_findings_means_safe,
+  summary_stands_for_findings,
+}
 
 // A name goes into a download's header, so it's kept to characters that are safe there.
 pub type FileName = Text
