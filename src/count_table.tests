@@ -1,3 +1,5 @@
+import ./samples { Sample, rows_of }
+
 const header = "areas,age_from,age_to,count\n"
 
 fn refusal(text: Str) -> Text {
@@ -58,3 +60,56 @@ test "any row reads back as it was written" (area: u8, age_from: Age, age_to: Ag
 }
 
 test "no text makes it panic" (text: Text) { _ = refusal(header + text) }
+
+// ## Files of many rows
+
+type Spelling = plain | lower_case | spaced | quoted | repeated_area
+data Line { sample: Sample, spelling: Spelling, is_after_blank: Bool, ends_in_cr_lf: Bool }
+type Lines = List<Line> where it.size > 0
+
+fn spell(row: Row, spelling: Spelling) -> Text {
+  cells: List<Text> = [row.areas.join(";"), "{row.age_from}", "{row.age_to}", "{row.count}"]
+  match spelling {
+    :plain => cells.join(",")
+    :lower_case => cells.join(",").lower_ascii()
+    :spaced => cells.map(cell => " {cell.replace(";", " ; ")}\t").join(",")
+    :quoted => cells.map(cell => "\"{cell}\"").join(",")
+    :repeated_area => "{row.areas.reversed().join(";")};{cells.join(",")}"
+  }
+}
+
+// Returns the text of a file, and the rows that it has.
+fn file_of(lines: [Line]) -> (Text, List<Row>) {
+  var text: Text = header, written = List<Row>(), number = 1
+  for at, row in rows_of(lines.map(line => line.sample)) {
+    line = lines[at]
+    ending = if line.ends_in_cr_lf { "\r\n" } else { "\n" }
+    if line.is_after_blank { text.add(ending) }
+    text.add(spell(row, line.spelling) + ending)
+    number += 1 + Int(line.is_after_blank)
+    written.push(Row { ..row, line: number })
+  }
+
+  (text, written)
+}
+
+test "every line of a file is read, in order, however it's spelled" (lines: Lines) {
+  (text, written) = file_of(lines)
+  expect parse(text) == written
+  expect parse(text.trim_end()) == written
+}
+
+test "a bad line is refused wherever it is" (before: Lines, after: Lines) {
+  (start, written) = file_of(before)
+  bad_line = each("A,0,9,12,3", "A,0,9", "# 3 women", " ", ",,,", "\rA,0,9,3", header.trim())
+  text = "{start}{bad_line}\n{file_of(after).0.trim_prefix(header)}"
+  expect refusal(text).starts_with("line {written[written.size - 1].line + 1}: ")
+}
+
+test "each of 10,000 different rows is read" {
+  written = List.filled_by(10_000, at => {
+    Row { line: at + 2, areas: ["E{at}"], age_from: at % 50, age_to: 50 + at % 71, count: at }
+  })
+
+  expect parse(header + written.map(row => spell(row, :plain)).join("\n")) == written
+}
