@@ -467,3 +467,67 @@ test "no researcher can tell whether a waiting file is flagged" {
     for outsider in [ann, bo, anonymous()] { _ = release(outsider, uploaded.text_at("id")) }
   })
 }
+
+type Fate = left_waiting | let_out | turned_down
+
+fn decide(client: TestClient, id: Str, fate: Fate) -> Reply {
+  match fate {
+    :left_waiting => client.get("/reviews/{id}")
+    :let_out => release(client, id, with_reason(client, id))
+    :turned_down => refuse(client, id)
+  }
+}
+
+// Bo uploads files that are flagged if Ann has had "A,0,16,53" released. One meets each fate.
+fn probe(bo: TestClient, rex: TestClient) {
+  for fate in Fate.all { _ = decide(rex, submit(bo, "A,0,15,50"), fate) }
+}
+
+test "no researcher can tell what's in someone else's file, whatever became of it" {
+  fate = each(Fate.all)
+  two_worlds.run(with_server, worlds => {
+    (ann, bo, rex) = (researcher("ann"), researcher("bo"), reviewer("rex"))
+    _ = submit(bo, "A;B,0,16,55")
+    uploaded = worlds.secretly_either(
+      owner: rex,
+      outsiders: [bo, anonymous()],
+      () => upload(ann, "A,0,16,53"),
+      () => upload(ann, "A,0,16,73\nB,0,,4"),
+    )
+    _ = decide(rex, uploaded.text_at("id"), fate)
+    probe(bo, rex)
+  })
+}
+
+test "no researcher can tell what became of someone else's file" {
+  (fate, other_fate) = each(
+    (Fate.let_out, Fate.turned_down),
+    (Fate.let_out, Fate.left_waiting),
+    (Fate.turned_down, Fate.left_waiting),
+  )
+  two_worlds.run(with_server, worlds => {
+    (ann, bo, rex) = (researcher("ann"), researcher("bo"), reviewer("rex"))
+    id = submit(ann, "A,0,16,53")
+    _ = worlds.secretly_either(
+      owner: ann,
+      outsiders: [bo, anonymous()],
+      () => decide(rex, id, fate),
+      () => decide(rex, id, other_fate),
+    )
+    probe(bo, rex)
+  })
+}
+
+test "no researcher can tell that someone else has a file" {
+  fate = each(Fate.all)
+  two_worlds.run(with_server, worlds => {
+    (ann, bo, rex) = (researcher("ann"), researcher("bo"), reviewer("rex"))
+    _ = worlds.secretly(owner: ann, outsiders: [bo, anonymous()], () => {
+      uploaded = upload(ann, "A,0,16,53")
+      _ = decide(rex, uploaded.text_at("id"), fate)
+      uploaded
+    })
+
+    probe(bo, rex)
+  })
+}
