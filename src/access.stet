@@ -3,6 +3,21 @@ part of state
 
 // ## Researchers
 
+// Whether two states agree on all that a researcher may know of the file with this id. They may
+// differ in any way in other people's files, in the releases, and in what the checks have found.
+pub spec fn State.is_alike_for(self, other: State, by: Researcher, id: Text) -> Bool {
+  match (@files.row(id), other.files.row(id)) {
+    (some(file), some(twin)) if file.owner == by.caller.id => twin.owner == file.owner
+      and twin.name == file.name
+      and twin.uploaded_at == file.uploaded_at
+      and twin.text == file.text
+      and twin.status() == file.status()
+      and twin.decision?.decided_at == file.decision?.decided_at
+      and twin.decision?.reason == file.decision?.reason
+    (file, twin) => file?.owner != by.caller.id and twin?.owner != by.caller.id
+  }
+}
+
 // Someone else's file gets 404, as if it didn't exist.
 pub fn State.own_file(self, by: Researcher, id: Str) -> File {
   claim succeeds == (@files.row(id)?.owner == by.caller.id)
@@ -14,6 +29,8 @@ pub fn State.own_file(self, by: Researcher, id: Str) -> File {
 
 // Newest first.
 pub fn State.own_files(self, by: Researcher, paging: Paging) -> store.Page<(Text, File)> {
+  claim every (id, file) in result.items { @files.row(id) == file and file.owner == by.caller.id }
+
   @files
     .all_with_key(it => it.owner, by.caller.id)
     .reversed()

@@ -1,12 +1,14 @@
 // The researcher's routes. They show nothing that the checks have found, since that would carry the
 // small groups out past the board.
+part privacy
+
 import error
 import json { Json }
 import server/http { Created, Reply, Request, Response }
 import server/verbs { Verbs }
 import ./paging { Paging }
 import ./roles { Researcher }
-import ./state { database, File, FileName, Status }
+import ./state { database, File, FileName, State, Status }
 
 const max_file_bytes = 1 << 20
 
@@ -58,10 +60,15 @@ fn list(by: Researcher, request: Request, paging: Paging) -> FileList {
   FileList { files: page.items.map(((id, file)) => file_view(id, file)), next: page.next }
 }
 
-fn show(by: Researcher, id: Str) -> FileView { file_view(id, database.state().own_file(by, id)) }
+// privacy.stet has a proof about these two replies, so keep their logic out of the handlers.
+fn show(by: Researcher, id: Str) -> FileView { show_reply(database.state(), by, id) }
+fn download(by: Researcher, id: Str) -> Response { download_reply(database.state(), by, id) }
 
-fn download(by: Researcher, id: Str) -> Response {
-  state = database.state()
+fn show_reply(state: State, by: Researcher, id: Str) -> FileView {
+  file_view(id, state.own_file(by, id))
+}
+
+fn download_reply(state: State, by: Researcher, id: Str) -> Response {
   text = state.text_to_take_out(by, id)
   http.user_file_download("text/csv", state.own_file(by, id).name, copy text.value.bytes)
 }

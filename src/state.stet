@@ -228,6 +228,14 @@ pub fn State.add_file(
   text: Frozen<Text>,
   findings_at_upload: Size,
 ) -> Text {
+  claim if succeeds {
+    @files.row(result) is some(file)
+      and file.text == text
+      and file.name == name
+      and file.findings_at_upload == findings_at_upload
+      and file.decision is none
+  }
+
   if tx.role < Role.researcher.rank { fail error.forbidden() }
   if @files.count_by(it => it.waiting_owner, tx.user_id) >= max_waiting_files {
     fail error.conflict(
