@@ -2,6 +2,7 @@
 import json { Json }
 import ./findings { Finding, Place }
 import ./rows { Row }
+import ./screening { row_in }
 import ./state { Review }
 
 // A row can have a whole file's worth of areas, so a page also ends once it shows this much of
@@ -24,11 +25,47 @@ pub data SmallDifference { people: Int, outer: RowView, inner: RowView }
 pub type FindingView = small_count(SmallCount) | small_difference(SmallDifference)
 pub FindingView is Json { tag = :member("kind") }
 
+// The view has the finding's own rows, and the size of the group that they expose.
+spec fn shows(view: FindingView, review: Review, finding: Finding) -> Bool {
+  match (view, finding) {
+    (:small_count(small), :small_count(at)) =>
+      shows_row(small.row, review, Place { table: 0, at }) and small.people == small.row.count
+    (:small_difference(pair), :small_difference(outer, inner)) => shows_row(
+      pair.outer, review, outer,
+    )
+      and shows_row(pair.inner, review, inner)
+      and pair.people == pair.outer.count - pair.inner.count
+    else => false
+  }
+}
+
+spec fn shows_row(view: RowView, review: Review, place: Place) -> Bool {
+  review.table_ids.get(place.table) == view.file
+    and row_in(review.screening.rows.value, review.screening.releases, place) is some(row)
+    and view.line == row.line
+    and view.areas == row.areas
+    and view.age_from == row.age_from
+    and view.age_to == row.age_to
+    and view.count == row.count
+}
+
 // Returns the review's page of findings, and where the next page starts if there is one.
 pub fn page_of(review: Review) -> (List<FindingView>, Int?) {
+  spec all = review.screening.findings.all
+  spec from = review.screening.findings.skip
+
+  // Going from page to page shows each finding in turn, and stops only after the last.
+  claim every at, view in result.0 { from + at < all.size and shows(view, review, all[from + at]) }
+  claim (result.1 is not none) == (from + result.0.size < all.size)
+  claim if result.1 is some(start) { start == from + result.0.size }
+  claim if from < all.size and review.screening.findings.limit > 0 { result.0.size > 0 }
+
   found = review.screening.findings
   var views = List<FindingView>(), shown_bytes = 0
-  for finding in found.page {
+  for done, finding in found.page {
+    invariant views.size == done and (done > 0 or shown_bytes == 0)
+    invariant every at, shown in views { shows(shown, review, found.page[at]) }
+
     if shown_bytes >= max_area_bytes { break }
     view = finding_view(review, finding)
     shown_bytes += view.area_bytes()
@@ -40,6 +77,8 @@ pub fn page_of(review: Review) -> (List<FindingView>, Int?) {
 }
 
 fn finding_view(review: Review, finding: Finding) -> FindingView {
+  claim shows(result, review, finding)
+
   match finding {
     :small_count(at) => {
       row = row_view(review, Place { table: 0, at })

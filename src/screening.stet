@@ -29,7 +29,7 @@ pub spec fn should_flag(finding: Finding, own: [Row], releases: [Table], thresho
   }
 }
 
-spec fn row_in(own: [Row], releases: [Table], place: Place) -> Row? {
+pub spec fn row_in(own: [Row], releases: [Table], place: Place) -> Row? {
   if place.table == 0 {
     own.get(place.at)
   } else {
