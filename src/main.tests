@@ -3,8 +3,10 @@ import json
 import tasks
 import server/access_test { Customer }
 import server/request_search
-import server/scenarios { Reply, TestClient, anonymous, as_user, power_loss, start }
+import server/scenarios { Reply, TestClient, anonymous, as_user, kill, power_loss, start }
 import server/two_worlds
+import ./rows { Row }
+import ./samples { Sample, model_reveals, rows_of }
 
 with scenarios
 
@@ -421,6 +423,143 @@ test "whatever fails, a release that was acknowledged stands, and blocks the fil
       expect (ann.get("/files/{id}/download").status() == 200) == (retries[i] == 204)
       expect rex.get("/reviews/{id}").int_at("summary.findings")
         == if retries[i] == 204 { 0 } else { 1 }
+    }
+  })
+}
+
+// ## Against a plain model
+
+type Slot = Int where 0 <= it <= 3
+type LowThreshold = Int where 2 <= it <= 5
+type Samples = List<Sample> where 1 <= it.size <= 3
+
+// A reviewer acts on one of four files. A reason is sent with the summary from when they last
+// looked.
+type Action = look(Slot) | approve(Slot) | explain(Slot) | reject(Slot) | set(LowThreshold) | crash
+type Actions = List<Action> where it.size <= 24
+
+// A finding is written as the file and the line of each of its rows.
+data Evidence { threshold: Int, findings: List<Text> }
+
+data ModelFile {
+  id: Text,
+  text: Text,
+  rows: List<Row>,
+  seen: Evidence,
+  judged_on: Evidence? = none,
+}
+
+data Model { files: List<ModelFile> = [], released: List<Slot> = [], threshold: Int = 10 }
+
+// Tries every pair of rows.
+fn Model.evidence(self, id: Str, own: [Row]) -> Evidence {
+  var placed = own.map(row => (Text(id), row)), findings = List<Text>()
+  for slot in @released {
+    placed += @files[slot].rows.map(row => (@files[slot].id, row))
+  }
+
+  for (outer_id, outer) in placed {
+    if outer_id == id and 1 <= outer.count < @threshold { findings.push("{id}:{outer.line}") }
+    for (inner_id, inner) in placed {
+      if (outer_id == id or inner_id == id) and model_reveals(outer, inner, @threshold) {
+        findings.push("{outer_id}:{outer.line} less {inner_id}:{inner.line}")
+      }
+    }
+  }
+
+  Evidence { threshold: @threshold, findings: findings.sorted() }
+}
+
+fn Model.evidence_for(self, slot: Slot) -> Evidence {
+  @files[slot].judged_on else @evidence(@files[slot].id, @files[slot].rows)
+}
+
+// Returns the error's code, or "" if the action is carried out.
+fn Model.decide(edit self, slot: Slot, action: Action) -> Text {
+  if @files[slot].judged_on is not none { return "already_decided" }
+  now = @evidence_for(slot)
+  if not now.findings.is_empty() {
+    if action is :approve(_) { return "reason_required" }
+    if action is :explain(_) and now != @files[slot].seen { return "evidence_changed" }
+  }
+
+  @files[slot].judged_on = now
+  if action is not :reject(_) { @released.push(slot) }
+  ""
+}
+
+fn evidence_shown(client: TestClient, id: Str) -> Evidence {
+  reply = client.get("/reviews/{id}")
+  findings = List.filled_by(reply.int_at("summary.findings"), at => {
+    if reply.text_at("findings.{at}.kind") == "small_count" {
+      place_at(reply, "findings.{at}.row")
+    } else {
+      "{place_at(reply, "findings.{at}.outer")} less {place_at(reply, "findings.{at}.inner")}"
+    }
+  })
+
+  Evidence { threshold: reply.int_at("summary.threshold"), findings: findings.sorted() }
+}
+
+fn place_at(reply: Reply, path: Str) -> Text {
+  "{reply.text_at("{path}.file")}:{reply.int_at("{path}.line")}"
+}
+
+fn error_of(reply: Reply) -> Text {
+  if reply.status() == 204 { "" } else { reply.text_at("error") }
+}
+
+fn model_upload(client: TestClient, model: Model, samples: [Sample]) -> ModelFile {
+  own = rows_of(samples)
+  lines = own.map(row => "{row.areas.join(";")},{row.age_from},{row.age_to},{row.count}").join("\n")
+  id = submit(client, lines)
+  ModelFile { id, text: csv_of(lines), rows: own, seen: model.evidence(id, own) }
+}
+
+test "the server agrees with a model that tries every pair" (
+  tables: [Samples; 4],
+  actions: Actions,
+) {
+  with_server(() => {
+    (ann, rex, chair) = (researcher("ann"), reviewer("rex"), log_in("chair"))
+    var model = Model { threshold: 4 }
+    _ = set_threshold(chair, model.threshold)
+    for samples in tables { model.files.push(model_upload(ann, model, samples)) }
+    for action in actions {
+      match action {
+        :look(slot) => model.files[slot].seen = model.evidence_for(slot)
+        :approve(slot) => {
+          expect error_of(release(rex, model.files[slot].id)) == model.decide(slot, action)
+        }
+        :explain(slot) => {
+          ModelFile { id, seen, .. } = model.files[slot]
+          summary =
+            json.object().put("threshold", seen.threshold).put("findings", seen.findings.size)
+          body = json.object().put("reason", "Agreed.").object("seen", summary).finish()
+          expect error_of(release(rex, id, body)) == model.decide(slot, action)
+        }
+        :reject(slot) => {
+          expect error_of(refuse(rex, model.files[slot].id)) == model.decide(slot, action)
+        }
+        :set(threshold) => {
+          expect set_threshold(chair, threshold).status() == 200
+          model.threshold = threshold
+        }
+        :crash => {
+          kill()
+          start([])
+        }
+      }
+
+      for slot, file in model.files {
+        expect evidence_shown(rex, file.id) == model.evidence_for(slot)
+        download = ann.get("/files/{file.id}/download")
+        expect if model.released.has(slot) {
+          download.body == file.text
+        } else {
+          download.status() == 409
+        }
+      }
     }
   })
 }
