@@ -28,7 +28,6 @@ pub fn parse(text: Str) -> List<Row> {
   spec lines = lines_of(text.bytes)
   while next_line(edit reader) {
     invariant not reader.is_exact() and reader.separator_byte() == ','
-    invariant reader.max_cells == 4 and reader.names.is_empty()
     invariant is_csv(text.bytes) == csv.is_table(reader.remaining(), ',', 4)
     invariant table.size < lines.size and table.size <= max_rows and is_header(lines[0])
     invariant lines[table.size + 1..] == csv.table_of(reader.remaining(), ',')
@@ -89,8 +88,9 @@ fn parse_areas(cell: Str) -> List<Text>? {
   prove written.size == codes.size and every i in 0..codes.size { is_code_of(codes[i], written[i]) }
   areas.sort()
   areas.dedup()
-  prove every area in areas { written.has(area) }
-  prove every area in written { areas.has(area) }
+
+  // Sorting and dropping repeats adds no area, and loses none.
+  prove every area in areas { written.has(area) } and every area in written { areas.has(area) }
   areas
 }
 

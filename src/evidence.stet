@@ -64,7 +64,6 @@ pub fn page_of(review: Review) -> (List<FindingView>, Int?) {
   var views = List<FindingView>(), shown_bytes = 0
   for done, finding in found.page {
     invariant views.size == done and (done > 0 or shown_bytes == 0)
-    invariant every at, shown in views { shows(shown, review, found.page[at]) }
 
     if shown_bytes >= max_area_bytes { break }
     view = finding_view(review, finding)

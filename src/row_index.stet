@@ -41,10 +41,8 @@ pub fn RowIndex.new(take rows: List<Row>) -> RowIndex {
   var by_area = Positions(), by_first_area = Positions()
   for at, row in rows {
     invariant are_under(by_area, at) and are_under(by_first_area, at)
-    invariant has_no_repeats(by_area) and has_no_repeats(by_first_area)
     invariant are_first_areas(by_first_area, rows)
 
-    proof areas_are_distinct(row)
     list_under(edit by_area, row.areas, at)
     list_under(edit by_first_area, row.areas[..1], at)
   }

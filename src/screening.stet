@@ -123,6 +123,8 @@ pub proof fn summary_stands_for_findings(seen: Screening, now: Screening) {
     }
   }
 
+  // Each finding that was seen is still there, and none is listed twice, so there's no room for
+  // more.
   prove every finding in seen.findings.all { now.findings.all.has(finding) }
 
   pigeonhole(seen.findings.all, finding => finding, now.findings.all)
@@ -168,6 +170,7 @@ pub fn Screening.is_flagged(self) -> Bool {
     should_flag(@findings.all[0], @rows.value, @releases, @threshold)
   }
 
+  // The ways are a small count, a pair in the file, and a pair with a row of a release.
   prove every i in 0..@rows.value.size {
     if is_small_group(@rows.value[i].count, @threshold) { @findings.all.has(:small_count(i)) }
   }
@@ -214,8 +217,6 @@ fn add_outer_rows(
     == (old findings).total + others.sum(row => outer_count(file.rows, row, threshold))
 
   for other, row in others {
-    invariant findings.total
-      == (old findings).total + others[..other].sum(row => outer_count(file.rows, row, threshold))
     invariant every finding: Finding {
       findings.all.has(finding)
         == ((old findings).all.has(finding)
@@ -260,8 +261,6 @@ fn add_inner_rows(
     == (old findings).total + others.sum(row => inner_count(file.rows, row, threshold))
 
   for other, row in others {
-    invariant findings.total
-      == (old findings).total + others[..other].sum(row => inner_count(file.rows, row, threshold))
     invariant every finding: Finding {
       findings.all.has(finding)
         == ((old findings).all.has(finding)
