@@ -6,5 +6,5 @@ limits src/main.stet
   may read $BACKUP_SENT
   // `including` lets an operator link a subfolder to another disk, which they name in MORE_DATA.
   may edit ($DATA or data) including $MORE_DATA
-  // Some of the store's rules are only proved, so a change that skipped the proofs could break them.
+  // Some of the store's rules never run, so a change that skipped their proofs could break them.
   nobody may use saved_state.Tx.skip_proof

@@ -54,6 +54,10 @@ pub type File {
 pub File is store.Row
 
 pub fn File.status(self) -> Status {
+  // The rules, the replies and their claims all call this, so it needs a claim of its own.
+  claim (result == :waiting) == (@decision is none)
+    and (result == :refused) == (@decision?.verdict is :refused)
+
   match @decision?.verdict {
     none => :waiting
     some(:released(_)) => :released
