@@ -10,6 +10,9 @@
   code of its own, no nesting with them is found.
 - **Do all tables count the same people?** A row has no topic or census year, so every row is
   compared with every other, whoever uploaded it. That can flag too much, but never too little.
+- **Does it matter how long an upload takes?** It's checked against everyone's releases before the
+  reply, and many findings take longer than none. A researcher who times uploads that are built for
+  it might learn whether they're flagged. Here nothing hides that.
 
 ## Rules that must always hold
 1. No file leaves until a reviewer has released it, and nobody reviews their own file.
@@ -20,6 +23,8 @@
 5. A flagged file leaves only with a reviewer's recorded reason, given for the evidence as it stands.
 6. The file that leaves is the one that was uploaded, byte for byte, and a decision is final.
 7. A researcher sees no evidence, and nothing of anyone else's files.
+8. A decision records the threshold and the releases that it was made under. A release also records
+   the file's own rows, and how many findings they had.
 
 ## Other rules
 - Anyone can join, but is an applicant until the chair gives them a role. Making someone an applicant
