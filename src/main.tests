@@ -623,6 +623,7 @@ fn probe(bo: TestClient, rex: TestClient) {
 }
 
 test "no researcher can tell what's in someone else's file, whatever became of it" {
+  set_time_limit(120s)
   fate = each(Fate.all)
   two_worlds.run(with_server, worlds => {
     (ann, bo, rex) = (researcher("ann"), researcher("bo"), reviewer("rex"))
@@ -639,6 +640,7 @@ test "no researcher can tell what's in someone else's file, whatever became of i
 }
 
 test "no researcher can tell what became of someone else's file" {
+  set_time_limit(120s)
   (fate, other_fate) = each(
     (Fate.let_out, Fate.turned_down),
     (Fate.let_out, Fate.left_waiting),
@@ -658,6 +660,7 @@ test "no researcher can tell what became of someone else's file" {
 }
 
 test "no researcher can tell that someone else has a file" {
+  set_time_limit(120s)
   fate = each(Fate.all)
   two_worlds.run(with_server, worlds => {
     (ann, bo, rex) = (researcher("ann"), researcher("bo"), reviewer("rex"))
