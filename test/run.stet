@@ -84,6 +84,28 @@ fn widest_table() -> Text {
   header + "{codes.join(";")},0,15,105\n" + codes[..5_000].map(code => "{code},0,15,100\n").join("")
 }
 
+// The quickest of three tries, since a busy machine can hold up any one of them.
+fn upload_time(client: web.Client, text: Str) -> Duration {
+  times = List.filled_by(3, _ => {
+    started = Clock.monotonic()
+    _ = upload(client, text)
+    Clock.monotonic() - started
+  })
+
+  times.sorted()[0]
+}
+
+// Bo's two tables are alike, except that one has 100 million findings with a release of Ann's.
+fn check_upload_time(ann: web.Client, bo: web.Client, rex: web.Client) {
+  release(rex, upload(ann, header + "V,0,15,100\n".repeat(max_rows)), findings: 0)
+  flagged = header + List.filled_by(max_rows, i => "A{i};V,0,15,103\n").join("")
+  unflagged_time = upload_time(bo, flagged.replace("V", "U"))
+  flagged_time = upload_time(bo, flagged)
+  if flagged_time > unflagged_time * 5 + 250ms {
+    panic("a flagged upload takes {flagged_time}, and an unflagged one {unflagged_time}")
+  }
+}
+
 fn main() {
   var server = start()
   (ann, rex) = (admit("ann", "researcher"), admit("rex", "reviewer"))
@@ -99,6 +121,7 @@ fn main() {
 
   release(rex, upload(ann, most_flagged_table()), findings: 45_000_000)
   release(rex, upload(ann, widest_table()), findings: 5_000)
+  check_upload_time(ann, admit("bo", "researcher"), rex)
 
   if exec.stop(server, :term, 10s) is not :exited(0) { panic("the server didn't stop cleanly") }
 }
