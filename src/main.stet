@@ -14,7 +14,11 @@ import ./board
 import ./files
 import ./reviews
 import ./roles { Role }
+import ./screening { Screening }
 import ./state { database }
+
+// How long the checks take shows what they found, so only a reviewer's request may wait for them.
+claim never uses Screening.new except [reviews.show, reviews.release]
 
 fn add_routes(edit router: http.Router<Text>) {
   accounts.add_routes(edit router)
