@@ -10,9 +10,9 @@
   code of its own, no nesting with them is found.
 - **Do all tables count the same people?** A row has no topic or census year, so every row is
   compared with every other, whoever uploaded it. That can flag too much, but never too little.
-- **Does it matter how long an upload takes?** It's checked against everyone's releases before the
-  reply, and many findings take longer than none. A researcher who times uploads that are built for
-  it might learn whether they're flagged. Here nothing hides that.
+- **Does it matter that the server is busy after an upload?** The reply doesn't wait for the checks,
+  but they run just after it, and many findings take longer than none. A researcher who can measure
+  the server's load might still learn something. Each try leaves a file for the reviewers to see.
 
 ## Rules that must always hold
 1. No file leaves until a reviewer has released it, and nobody reviews their own file.
@@ -22,7 +22,8 @@
 4. Two waiting files can't slip past each other: a file is checked against every release before it.
 5. A flagged file leaves only with a reviewer's recorded reason, given for the evidence as it stands.
 6. The file that leaves is the one that was uploaded, byte for byte, and a decision is final.
-7. A researcher sees no evidence, and nothing of anyone else's files.
+7. A researcher sees no evidence, and nothing of anyone else's files. Their replies never wait for
+   the checks, whose speed would show both.
 8. A decision records the threshold and the releases that it was made under. A release also records
    the file's own rows, and how many findings they had.
 
@@ -40,6 +41,8 @@
 - A table needs at least one row. Blank lines are skipped, and a comment or an extra column is refused.
 - A file's name is 1 to 100 letters, digits, `.`, `-` or `_`, and is `table.csv` if none is given.
 - A researcher may have 100 files waiting, and can't withdraw one.
+- A file's findings are counted just after its upload, and until then it has no `findings_at_upload`.
+  It never gets one if it's decided first, or if three tries each pass 60 s or meet a restart.
 - A researcher isn't told whether a file is flagged, but does see the reason for a decision, so a
   reviewer shouldn't quote a small count in it.
 - A refusal always needs a reason. A reason has at least one letter, and at most 4,000 characters.

@@ -103,7 +103,8 @@ pub proof fn reason_is_for_what_was_seen(
   limit: Size,
 ) {
   require then.history().is_prefix_of(now.history()),
-    identical(then.files.row(id), now.files.row(id))
+    identical(then.files.row(id)?.text, now.files.row(id)?.text),
+    then.files.row(id)?.decision is none
   claim if then.review(by, id, skip, limit) returns seen
       and now.review(by, id) returns judged
       and judged.file.decision is none

@@ -6,9 +6,11 @@ import error
 import json { Json }
 import server/http { Created, Reply, Request, Response }
 import server/verbs { Verbs }
+import ./count_table
 import ./paging { Paging }
 import ./roles { Researcher }
 import ./state { database, File, FileName, State, Status }
+import ./upload_check
 
 const max_file_bytes = 1 << 20
 
@@ -46,10 +48,11 @@ data Named is http.Query { name: FileName = "table.csv" }
 fn upload(by: Researcher, request: Request, named: Named, body: http.Body) -> Response {
   text: Text =
     body.bytes.utf8() else fail error.bad_request("the file isn't UTF-8", code: "bad_table")
-  findings = database.read(request, state => state.count_findings(text))
+  _ = request.compute(() => count_table.parse(text).size)  // This refuses a bad table.
   database.write(request, by.caller, (state, tx) => {
-    id = state.add_file(edit tx, named.name, Frozen.of(text), findings)
-    Created(file_view(id, state.own_file(by, id))).respond()
+    added = state.add_file(edit tx, named.name, Frozen.of(text))
+    upload_check.schedule(edit tx, added)
+    Created(file_view(added.file_id, state.own_file(by, added.file_id))).respond()
   })
 }
 

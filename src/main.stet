@@ -16,15 +16,21 @@ import ./reviews
 import ./roles { Role }
 import ./screening { Screening }
 import ./state { database }
+import ./upload_check
 
 // How long the checks take shows what they found, so only a reviewer's request may wait for them.
-claim never uses Screening.new except [reviews.show, reviews.release]
+claim never uses Screening.new except [
+  reviews.show,
+  reviews.release,
+  upload_check.run_in_background,
+]
 
 fn add_routes(edit router: http.Router<Text>) {
   accounts.add_routes(edit router)
   board.add_routes(edit router)
   files.add_routes(edit router)
   reviews.add_routes(edit router)
+  upload_check.run_in_background(edit router)
   router.health("/healthz", () => true)
 }
 

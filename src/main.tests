@@ -3,7 +3,9 @@ import json
 import tasks
 import server/access_test { Customer }
 import server/request_search
-import server/scenarios { Reply, TestClient, anonymous, as_user, kill, power_loss, start }
+import server/scenarios {
+  Reply, TestClient, anonymous, as_user, becomes_true, kill, power_loss, start, wait,
+}
 import server/two_worlds
 import ./rows { Row }
 import ./samples { Sample, model_reveals, rows_of }
@@ -118,13 +120,18 @@ test "a file may have 1 MiB" {
 
 fn submit(client: TestClient, rows: Str) -> Text { upload(client, rows).text_at("id") }
 
+// Waits until the file's findings have been counted.
+fn findings_at_upload(client: TestClient, id: Str) -> Int {
+  expect becomes_true(15m, () => client.get("/reviews/{id}").contains("findings_at_upload"))
+  client.get("/reviews/{id}").int_at("file.findings_at_upload")
+}
+
 test "a reviewer sees each finding with its rows, and the file itself" {
   with_server(() => {
     rows = "A,0,15,50\nb;a,0,15,53\nC,85,,9"
     (id, rex) = (submit(researcher("ann"), rows), reviewer("rex"))
     review = rex.get("/reviews/{id}")
-    expect review.text_at("file.researcher") == "ann"
-      and review.int_at("file.findings_at_upload") == 2
+    expect review.text_at("file.researcher") == "ann" and findings_at_upload(rex, id) == 2
     expect review.json_at("summary") == `{"threshold":10,"findings":2}`
     expect review.json_at("findings").replace(id, "ID")
       == `[{"kind":"small_count","people":9,`
@@ -249,7 +256,7 @@ test "two waiting files can't slip past each other, in either order" {
     expect release(rex, second).text_at("error") == "reason_required"
 
     review = rex.get("/reviews/{second}")
-    expect review.int_at("file.findings_at_upload") == 0 and review.int_at("findings.0.people") == 3
+    expect findings_at_upload(rex, second) == 0 and review.int_at("findings.0.people") == 3
     expect review.text_at("findings.0.inner.file") == ids[0]
     expect review.text_at("findings.0.outer.file") == ids[1]
 
@@ -265,7 +272,7 @@ test "an upload is checked against released files, and not against refused ones"
     (ann, rex) = (researcher("ann"), reviewer("rex"))
     expect refuse(rex, submit(ann, "A,0,15,50")).status() == 204
     expect release(rex, submit(ann, "A,0,16,52")).status() == 204
-    expect rex.get("/reviews/{submit(ann, "A,0,17,54")}").int_at("file.findings_at_upload") == 1
+    expect findings_at_upload(rex, submit(ann, "A,0,17,54")) == 1
   })
 }
 
@@ -337,6 +344,7 @@ test "a reviewer's queue has other people's waiting files, oldest first" {
     ids = [submit(ann, "A,0,,70"), submit(ann, "B,0,,7"), submit(ann, "C,0,,70")]
     expect release(rex, ids[0]).status() == 204
 
+    _ = findings_at_upload(rex, ids[1])
     queue = rex.get("/reviews")
     expect queue.int_at("files.size") == 2 and queue.text_at("files.0.id") == ids[1]
     expect queue.int_at("files.0.findings_at_upload") == 1
@@ -424,6 +432,19 @@ test "whatever fails, a release that was acknowledged stands, and blocks the fil
       expect rex.get("/reviews/{id}").int_at("summary.findings")
         == if retries[i] == 204 { 0 } else { 1 }
     }
+  })
+}
+
+test "whatever fails, an upload that was saved has its findings counted" {
+  with_server(() => {
+    (ann, rex) = (researcher("ann"), reviewer("rex"))
+    client = ann.with_header("idempotency-key", "k")
+    _ = simulate(() => {
+      _ = upload(client, "A,0,,7")
+      wait(1s)
+    })
+
+    expect findings_at_upload(rex, submit(client, "A,0,,7")) == 1
   })
 }
 

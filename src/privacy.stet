@@ -22,17 +22,3 @@ pub fn asking_tells_nothing(state: State, other: State, by: Researcher, id: Str)
     }
   )
 }
-
-// Whether the checks turn an upload away, and in what words, depends on nothing but its text.
-pub fn checking_tells_nothing(state: State, other: State, text: Str) -> ProofOnly<Bool>
-    fails nothing {
-  claim result
-
-  (refusal, other_refusal) = (upload_refusal(state, text), upload_refusal(other, text))
-  proof_only(identical(refusal, other_refusal))
-}
-
-fn upload_refusal(state: State, text: Str) -> error.Error? {
-  _ = state.count_findings(text) catch refusal { return refusal }
-  none
-}

@@ -28,7 +28,7 @@ data FileView is Json {
   name: Text,
   researcher: Text,
   uploaded_at: Moment,
-  findings_at_upload: Int,
+  findings_at_upload: Size?,
   status: Status,
   decision: DecisionView?,
 }

@@ -3,6 +3,7 @@
 part access, audit
 
 import error
+import json { Json }
 import unicode
 import server/saved_state { Tx }
 import server/store
@@ -41,12 +42,12 @@ pub data Decision {
 }
 
 // `text` is private, so that only access.stet can hand it out. It's frozen so that looking a file
-// up doesn't copy it.
+// up doesn't copy it. `findings_at_upload` is none until upload_check.stet has counted them.
 pub type File {
   pub readonly owner: Text,
   pub readonly name: FileName,
   pub readonly uploaded_at: Moment,
-  pub readonly findings_at_upload: Size,
+  pub readonly findings_at_upload: Size? = none,
   pub readonly decision: Decision? = none,
   text: Frozen<Text>,
 }
@@ -100,6 +101,7 @@ pub const database = saved_state.Database<State>.new()
 
 pub State is saved_state.Stored {
   keeps_members = true
+  keeps_jobs = true
 
   // These are checked after every change, and proved for every route, even one that's added later.
   fn rules(before: State, after: State, edit tx: Tx) {
@@ -114,7 +116,10 @@ pub State is saved_state.Stored {
       earlier = old_file else return true
       earlier.decision is none
         and new_file is some(later)
-        and earlier == File { ..later, decision: none }
+        and File { ..earlier, findings_at_upload: none }
+          == File { ..later, findings_at_upload: none, decision: none }
+        and (earlier.findings_at_upload is none
+          or later.findings_at_upload == earlier.findings_at_upload)
     })
 
     kept_is_untouched =
@@ -210,34 +215,22 @@ pub fn State.set_threshold(edit self, tx: Tx, threshold: Threshold) {
   @threshold = threshold
 }
 
-// Checks a file that hasn't been saved yet, and returns how many findings it has.
-pub fn State.count_findings(self, text: Str) -> Size {
-  claim if count_table.parse(text) returns rows {
-    succeeds and result == finding_count(rows, @history(), @threshold)
-  }
-
-  var screening = Screening(Frozen.of(count_table.parse(text)), @threshold)
-  screening.catch_up(@released_tables())
-  screening.findings.total
-}
-
 // Files are kept in memory, so one researcher mustn't be able to fill it without a reviewer's help.
 const max_waiting_files = 100
 
-// Puts a file in quarantine, and returns its id.
-pub fn State.add_file(
-  edit self,
-  edit tx: Tx,
-  name: FileName,
-  text: Frozen<Text>,
-  findings_at_upload: Size,
-) -> Text {
+// A new file, and how things stood when it came.
+pub data Upload { file_id: Text, threshold: Threshold, earlier_releases: Size }
+pub Upload is Json { is_saved = true }
+
+// Puts a file in quarantine. `text` has to be a table that `count_table.parse` accepts.
+pub fn State.add_file(edit self, edit tx: Tx, name: FileName, text: Frozen<Text>) -> Upload {
   claim if succeeds {
-    @files.row(result) is some(file)
+    @files.row(result.file_id) is some(file)
       and file.text == text
       and file.name == name
-      and file.findings_at_upload == findings_at_upload
       and file.decision is none
+      and result.threshold == @threshold
+      and result.earlier_releases == @releases.size()
   }
 
   if tx.role < Role.researcher.rank { fail error.forbidden() }
@@ -249,8 +242,33 @@ pub fn State.add_file(
   }
 
   id = tx.new_id()
-  @files.insert(id, File { owner: tx.user_id, name, uploaded_at: tx.now, findings_at_upload, text })
-  id
+  @files.insert(id, File { owner: tx.user_id, name, uploaded_at: tx.now, text })
+  Upload { file_id: id, threshold: @threshold, earlier_releases: @releases.size() }
+}
+
+// How many findings a file had at its upload, or none if it's no longer waiting.
+pub fn State.count_findings(self, upload: Upload) -> Size? {
+  claim if @files.row(upload.file_id) is some(file)
+      and file.decision is none
+      and count_table.try_parse(file.text.value) is some(rows) {
+    earlier = @history()[..min(upload.earlier_releases, @history().size)]
+    result == finding_count(rows, earlier, upload.threshold)
+  }
+
+  file = @files.get(upload.file_id) else panic("a file is never removed")
+  if file.decision is not none { return none }
+  rows = count_table.try_parse(file.text.value) else panic("a file is read before it's saved")
+  var screening = Screening(Frozen.of(rows), upload.threshold)
+  screening.catch_up(@released_tables().first_items(upload.earlier_releases))
+  screening.findings.total
+}
+
+// Saves that count, unless the file has been decided in the meantime.
+pub fn State.record_findings(edit self, id: Str, findings: Size) {
+  file = @files.get(id) else panic("a file is never removed")
+  if file.decision is none and file.findings_at_upload is none {
+    @files.put(id, File { ..file, findings_at_upload: findings })
+  }
 }
 
 pub fn State.refuse(edit self, tx: Tx, id: Str, reason: Reason) {
