@@ -4,13 +4,14 @@ part of state
 // ## Researchers
 
 // Whether two states agree on all that a researcher may know of the file with this id. They may
-// differ in any way in other people's files, in the releases, and in what the checks have found.
+// differ in any way in other people's files, in the releases, in what the checks have found, and in
+// the text of a file that's still in quarantine.
 pub spec fn State.is_alike_for(self, other: State, by: Researcher, id: Text) -> Bool {
   match (@files.row(id), other.files.row(id)) {
     (some(file), some(twin)) if file.owner == by.caller.id => twin.owner == file.owner
       and twin.name == file.name
       and twin.uploaded_at == file.uploaded_at
-      and twin.text == file.text
+      and (file.status() != :released or twin.text == file.text)
       and twin.status() == file.status()
       and twin.decision?.decided_at == file.decision?.decided_at
       and twin.decision?.reason == file.decision?.reason

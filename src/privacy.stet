@@ -7,7 +7,8 @@ fn outcome<T>(reply: fn() -> T fails error.Error) -> Outcome<T> {
   :replied(reply() catch refusal { return :refused(refusal) })
 }
 
-// Asking for a file tells a researcher nothing of anyone else's, and nothing that the checks found.
+// Asking for a file tells a researcher nothing of anyone else's, nothing that the checks found, and
+// nothing of what's in their own until it's released.
 pub fn asking_tells_nothing(state: State, other: State, by: Researcher, id: Str) -> ProofOnly<Bool>
     fails nothing {
   claim result
