@@ -13,6 +13,13 @@
 - **Does it matter that the server is busy after an upload?** The reply doesn't wait for the checks,
   but they run just after it, and many findings take longer than none. A researcher who can measure
   the server's load might still learn something. Each try leaves a file for the reviewers to see.
+- **Should a chair be removable?** Here nobody can demote one, and no route changes a password, so a
+  chair who leaves, or whose password is stolen, can read every quarantined file for good.
+- **How does the chair know who an applicant is?** A name is all that's shown, and anyone may take
+  one that's free or that looks like another, such as `rex` with a Cyrillic e. So the chair has to
+  ask the person for their id before giving a role.
+- **What happens after a restore?** Releases made since the backup are forgotten, though their files
+  have left. A file that clashes with one of those then passes unflagged, and nothing warns of it.
 
 ## Rules that must always hold
 1. No file leaves until a reviewer has released it, and nobody reviews their own file.
@@ -38,7 +45,8 @@
 - An area's code is 1 to 64 letters, digits, `-` or `_`. Case, order, repeats and spaces around a
   code don't matter, but `01` and `1` are different areas.
 - Ages go from 0 to 120, and 120 stands for everyone that old or older. So `0,120` contains `85,`.
-- A table needs at least one row. Blank lines are skipped, and a comment or an extra column is refused.
+- A table needs at least one row. Empty lines are skipped, but a line of spaces, a comment or an
+  extra column is refused.
 - A file's name is 1 to 100 letters, digits, `.`, `-` or `_`, and is `table.csv` if none is given.
 - A researcher may have 100 files waiting, and can't withdraw one.
 - A file's findings are counted just after its upload, and until then it has no `findings_at_upload`.
@@ -46,5 +54,7 @@
 - A researcher isn't told whether a file is flagged, but does see the reason for a decision, so a
   reviewer shouldn't quote a small count in it.
 - A refusal always needs a reason. A reason has at least one letter, and at most 4,000 characters.
+  Nothing checks that it makes sense, or that its reviewer opened the evidence.
 - A waiting file's evidence is worked out afresh each time. A decided file's is as it stood then.
-- A page of findings ends early once it shows 2 MiB of area codes.
+- A page of findings ends early once it shows 2 MiB of area codes, and a list of files ends early if
+  they're large. Only a missing `next` means that there are no more.
