@@ -448,6 +448,61 @@ test "whatever fails, an upload that was saved has its findings counted" {
   })
 }
 
+// ## Handing over
+
+fn start_with_chair(name: Str) {
+  start(["CHAIR_NAME={name}", "CHAIR_PASSWORD={name} password"])
+}
+
+// Each member's name and role, in the order that they joined.
+fn roster(chair: TestClient) -> Text {
+  reply = chair.get("/members")
+  List
+    .filled_by(reply.int_at("members.size"), at => {
+      "{reply.text_at("members.{at}.name")}: {reply.text_at("members.{at}.role")}"
+    })
+    .join(", ")
+}
+
+test "a former chair has only an applicant's access, until the new chair gives them a role" {
+  with_server(() => {
+    (ann, rex, former) = (researcher("ann"), reviewer("rex"), log_in("chair"))
+    _ = send_login("/join", "o'neil")
+    (decided, waiting) = (submit(ann, "Q,0,1,3"), submit(ann, "Z,0,1,4"))
+    own = submit(former, "Y,0,1,50")
+    expect release(former, decided, with_reason(former, decided)).status() == 204
+
+    start_with_chair("dee")
+    expect former.get("/reviews/{waiting}/file").status() == 403
+    expect former.get("/members").status() == 403
+    expect set_threshold(former, 2).status() == 403
+    dee = log_in("dee")
+    expect roster(dee)
+      == "chair: applicant, ann: researcher, rex: reviewer, o'neil: applicant, dee: chair"
+    expect rex.get("/reviews/{decided}").text_at("file.decision.reviewer") == "chair"
+    expect rex.get("/reviews/{own}").text_at("file.researcher") == "chair"
+
+    expect set_role(dee, send_login("/login", "chair").text_at("id"), :reviewer).status() == 204
+    expect log_in("chair").get("/reviews/{waiting}/file").status() == 200
+    expect log_in("chair").get("/files/{own}").status() == 200
+  })
+}
+
+test "a start that adds nobody changes no role" {
+  with_server(() => {
+    _ = (researcher("ann"), reviewer("rex"))
+    start_with_chair("dee")
+    dee = log_in("dee")
+    for name in ["chair", "ann", "REX", "dee", ""] {
+      start(["CHAIR_NAME={name}"])
+      expect roster(dee) == "chair: applicant, ann: researcher, rex: reviewer, dee: chair"
+    }
+
+    start(["CHAIR_NAME=eve", "CHAIR_PASSWORD=x"])
+    expect roster(dee) == "chair: applicant, ann: researcher, rex: reviewer, dee: chair"
+  })
+}
+
 // ## Against a plain model
 
 type Slot = Int where 0 <= it <= 3
