@@ -503,6 +503,107 @@ test "a start that adds nobody changes no role" {
   })
 }
 
+// This runs many times, with a crash, a power loss, a full disk or a failed sync at each write.
+test "whatever fails in a handover, the board has just one chair" {
+  with_server(() => {
+    former = log_in("chair")
+    simulate(() => start_with_chair("dee"))
+
+    power_loss()
+    start(["CHAIR_NAME="])
+    if send_login("/login", "dee").status() == 200 {
+      expect roster(log_in("dee")) == "chair: applicant, dee: chair"
+    } else {
+      expect roster(former) == "chair: chair"
+    }
+  })
+}
+
+type Person = chair | ann | bo | dee
+type LowerRole = Role where it != :chair
+
+type BoardStep =
+  | join(Person)
+  | give(Person, LowerRole)
+  | start_as(Person)
+  | start_with_short_password(Person)
+  | cut_power
+
+type BoardSteps = List<BoardStep> where it.size <= 12
+
+// `client` has the first token that they were given.
+data ModelMember { name: Text, id: Text, role: Role, client: TestClient }
+
+fn model_member(name: Str, role: Role, signed_in: Reply) -> ModelMember {
+  client = as_user(name).with_login(signed_in)
+  ModelMember { name, id: signed_in.text_at("id"), role, client }
+}
+
+fn the_chair(board: [ModelMember]) -> TestClient {
+  board.first_where(member => member.role == :chair)?.client else panic("the model has no chair")
+}
+
+fn take_step(edit board: List<ModelMember>, step: BoardStep) {
+  match step {
+    :join(person) => {
+      joined = send_login("/join", person.name)
+      if board.any(member => member.name == person.name) {
+        expect joined.status() == 409
+      } else {
+        board.push(model_member(person.name, :applicant, joined))
+      }
+    }
+    :give(person, role) => {
+      at = board.find_where(member => member.name == person.name) else return
+      is_chair = board[at].role == :chair
+      expect set_role(the_chair(board), board[at].id, role).status()
+        == if is_chair { 403 } else { 204 }
+      if not is_chair { board[at].role = role }
+    }
+    :start_as(person) => {
+      start_with_chair(person.name)
+      if board.any(member => member.name == person.name) { return }
+      for edit member in board {
+        if member.role == :chair { member.role = :applicant }
+      }
+
+      board.push(model_member(person.name, :chair, send_login("/login", person.name)))
+    }
+    :start_with_short_password(person) => start(["CHAIR_NAME={person.name}", "CHAIR_PASSWORD=x"])
+    :cut_power => {
+      power_loss()
+      start([])
+    }
+  }
+}
+
+// The highest role whose routes let this client in, or none if its token doesn't work.
+fn access_of(client: TestClient) -> Role? {
+  match ["/threshold", "/reviews", "/members"].map(path => client.get(path).status()) {
+    [401, 401, 401] => none
+    [403, 403, 403] => Role.applicant
+    [200, 403, 403] => Role.researcher
+    [200, 200, 403] => Role.reviewer
+    [200, 200, 200] => Role.chair
+    else => panic("no role has that access")
+  }
+}
+
+test "whatever the board has been through, each token has just its member's access" (
+  steps: BoardSteps,
+) {
+  set_time_limit(120s)
+  with_server(() => {
+    var board: List<ModelMember> = [model_member("chair", :chair, send_login("/login", "chair"))]
+    for step in steps {
+      take_step(edit board, step)
+      expect roster(the_chair(board))
+        == board.map(member => "{member.name}: {member.role.name}").join(", ")
+      for member in board { expect access_of(member.client) == member.role }
+    }
+  })
+}
+
 // ## Against a plain model
 
 type Slot = Int where 0 <= it <= 3
