@@ -13,8 +13,6 @@
 - **Does it matter that the server is busy after an upload?** The reply doesn't wait for the checks,
   but they run just after it, and many findings take longer than none. A researcher who can measure
   the server's load might still learn something. Each try leaves a file for the reviewers to see.
-- **Should a chair be removable?** Here nobody can demote one, and no route changes a password, so a
-  chair who leaves, or whose password is stolen, can read every quarantined file for good.
 - **How does the chair know who an applicant is?** A name is all that's shown, and anyone may take
   one that's free or that looks like another, such as `rex` with a Cyrillic e. So the chair has to
   ask the person for their id before giving a role.
@@ -33,11 +31,14 @@
    the checks, whose speed would show both.
 8. A decision records the threshold and the releases that it was made under. A release also records
    the file's own rows, and how many findings they had.
+9. Once a new chair is added, they're the only chair, and no start ever leaves a board that had a
+   chair with none.
 
 ## Other rules
 - Anyone can join, but is an applicant until the chair gives them a role. Making someone an applicant
   again ends their access. Accounts and files are never deleted, and no route changes a password.
-- Only the server's operator adds a chair, by starting it with a new `CHAIR_NAME`.
+- Only the server's operator adds a chair, by a handover (README.md). Data from an earlier version
+  may have several chairs, who all stay until the next one.
 - The threshold is at least 2. Changing it applies to waiting files, and leaves decisions as they are.
 - Two rows for the same areas and ages are nested, so they're flagged if their counts differ a little.
 - Waiting and refused files aren't compared with each other, or held against a release.

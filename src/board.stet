@@ -1,7 +1,8 @@
-// The routes by which the chair runs the board.
+// How the board gets its chair, and the routes by which the chair runs it.
 import json { Json }
 import server/http { Request, Response }
 import server/members
+import server/saved_state { Tx }
 import server/verbs { Verbs }
 import ./paging { Paging }
 import ./roles { Chair, Researcher, Role }
@@ -13,6 +14,26 @@ pub fn add_routes(edit router: http.Router<Text>) {
   router.write("PUT /members/:id/role", set_role)
   router.read("GET /threshold", show_threshold)
   router.write("PUT /threshold", set_threshold)
+}
+
+// If CHAIR_NAME is free, adds them as the chair, and makes every earlier chair an applicant. That's
+// one change, so a crash can't leave the board with both or with neither.
+pub fn add_chair_from_env() {
+  members.add_admin_from_env_with(
+    "CHAIR_NAME",
+    "CHAIR_PASSWORD",
+    database,
+    role: Role.chair.rank,
+    (draft, chair) => demote_other_chairs(edit draft.tx, chair.id),
+  )
+}
+
+// `members.as_staff` wouldn't allow this, since no chair outranks another.
+fn demote_other_chairs(edit tx: Tx, chair_id: Str) {
+  others = tx.members.list().items.filter(it => it.role == Role.chair.rank and it.id != chair_id)
+  for other in others {
+    members.set_role(edit tx, other.id, Role.applicant.rank, members.allowed_by_app(), database)
+  }
 }
 
 data MemberView is Json { id: Text, name: Text, role: Role }
@@ -27,7 +48,7 @@ fn list_members(_: Chair, paging: Paging) -> MemberList {
   MemberList { members: views, next: page.next }
 }
 
-// No chair can change another's role, so making someone a chair couldn't be undone.
+// Only a handover makes a chair, so that the board never gains a second.
 type GivenRole = Role where it != :chair, "must be applicant, researcher or reviewer"
 data NewRole is Json { role: GivenRole }
 

@@ -25,6 +25,9 @@ claim never uses Screening.new except [
   upload_check.run_in_background,
 ]
 
+// A role changes only by the chair's request, or by a handover.
+claim never uses members.set_role except [board.set_role, board.add_chair_from_env]
+
 fn add_routes(edit router: http.Router<Text>) {
   accounts.add_routes(edit router)
   board.add_routes(edit router)
@@ -47,7 +50,7 @@ fn main() {
   // Check the settings first, since opening the data may upgrade it, and that can't be undone.
   http_config.validate(host)
   with saved_state.Store = database.open() {
-    members.add_admin_from_env("CHAIR_NAME", "CHAIR_PASSWORD", database, role: Role.chair.rank)
+    board.add_chair_from_env()
     cores.each(config.core_count(port), _ => {
       http.serve(
         host,
