@@ -604,6 +604,37 @@ test "whatever the board has been through, each token has just its member's acce
   })
 }
 
+// ## Passwords
+
+fn change_password(client: TestClient, old_password: Str, new_password: Str) -> Reply {
+  body = json.object().put("old_password", old_password).put("new_password", new_password)
+  client.put("/password", body.finish())
+}
+
+fn send_password(path: Str, name: Str, password: Str) -> Reply {
+  anonymous().post(path, json.object().put("name", name).put("password", password).finish())
+}
+
+test "a new password ends every earlier token, and outlasts a restart" {
+  with_server(() => {
+    _ = reviewer("rex")
+    name = each("rex", "chair")
+    (first, second) = (log_in(name), log_in(name))
+    expect change_password(first, "a wrong guess", "a better secret").status() == 403
+    expect change_password(first, "{name} password", "x").status() == 400
+    for client in [first, second] { expect client.get("/reviews").status() == 200 }
+
+    changed = change_password(first, "{name} password", "a better secret")
+    expect changed.status() == 200
+    for client in [first, second] { expect client.get("/reviews").status() == 401 }
+    expect as_user(name).with_login(changed).get("/reviews").status() == 200
+
+    start([])  // CHAIR_PASSWORD is still the old one.
+    expect send_login("/login", name).status() == 401
+    expect send_password("/login", name, "a better secret").status() == 200
+  })
+}
+
 // ## Against a plain model
 
 type Slot = Int where 0 <= it <= 3
