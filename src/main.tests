@@ -522,25 +522,47 @@ test "whatever fails in a handover, the board has just one chair" {
 type Person = chair | ann | bo | dee
 type LowerRole = Role where it != :chair
 
+// Everyone starts with their `usual` password.
+type Secret = usual | other | short
+
+fn Secret.of_member(self, name: Str) -> Text {
+  match self {
+    :usual => "{name} password"
+    :other => "a better secret"
+    :short => "x"
+  }
+}
+
 type BoardStep =
   | join(Person)
   | give(Person, LowerRole)
   | start_as(Person)
   | start_with_short_password(Person)
   | cut_power
+  | try_login(Person, Secret)
+  | change(Person, given: Secret, wanted: Secret)
 
 type BoardSteps = List<BoardStep> where it.size <= 12
 
-// `client` has the first token that they were given.
-data ModelMember { name: Text, id: Text, role: Role, client: TestClient }
+// `clients` has each token that they've been given since their last change of password, and `ended`
+// has the earlier ones.
+data ModelMember {
+  name: Text,
+  id: Text,
+  role: Role,
+  secret: Secret = :usual,
+  clients: List<TestClient>,
+  ended: List<TestClient> = [],
+}
 
 fn model_member(name: Str, role: Role, signed_in: Reply) -> ModelMember {
   client = as_user(name).with_login(signed_in)
-  ModelMember { name, id: signed_in.text_at("id"), role, client }
+  ModelMember { name, id: signed_in.text_at("id"), role, clients: [client] }
 }
 
 fn the_chair(board: [ModelMember]) -> TestClient {
-  board.first_where(member => member.role == :chair)?.client else panic("the model has no chair")
+  chair = board.first_where(member => member.role == :chair) else panic("the model has no chair")
+  chair.clients[0]
 }
 
 fn take_step(edit board: List<ModelMember>, step: BoardStep) {
@@ -574,7 +596,25 @@ fn take_step(edit board: List<ModelMember>, step: BoardStep) {
       power_loss()
       start([])
     }
+    :try_login(person, secret) => {
+      edit member = board.first_where(it => it.name == person.name) else return
+      reply = send_password("/login", member.name, secret.of_member(member.name))
+      expect reply.status() == if secret == member.secret { 200 } else { 401 }
+      if secret == member.secret { member.clients.push(as_user(member.name).with_login(reply)) }
+    }
+    :change(person, given, wanted) => {
+      edit member = board.first_where(it => it.name == person.name) else return
+      member.change_password(given, wanted)
+    }
   }
+}
+
+fn ModelMember.change_password(edit self, given: Secret, wanted: Secret) {
+  reply = change_password(@clients[0], given.of_member(@name), wanted.of_member(@name))
+  expect reply.status() == if wanted == :short { 400 } else if given != @secret { 403 } else { 200 }
+  if reply.status() != 200 { return }
+  @secret = wanted
+  @ended += replace(edit @clients, [as_user(@name).with_login(reply)])
 }
 
 // The highest role whose routes let this client in, or none if its token doesn't work.
@@ -599,7 +639,10 @@ test "whatever the board has been through, each token has just its member's acce
       take_step(edit board, step)
       expect roster(the_chair(board))
         == board.map(member => "{member.name}: {member.role.name}").join(", ")
-      for member in board { expect access_of(member.client) == member.role }
+      for member in board {
+        for client in member.clients { expect access_of(client) == member.role }
+        for client in member.ended { expect access_of(client) is none }
+      }
     }
   })
 }
@@ -632,6 +675,84 @@ test "a new password ends every earlier token, and outlasts a restart" {
     start([])  // CHAIR_PASSWORD is still the old one.
     expect send_login("/login", name).status() == 401
     expect send_password("/login", name, "a better secret").status() == 200
+  })
+}
+
+test "an applicant may change their password, to just what they could have joined with" {
+  password = each(
+    "",
+    "7 chars",
+    "8 chars.",
+    "password",
+    "annabelle",
+    "AnnaBelle",
+    "理由理由理由理",
+    "理由".repeat(2_048),
+    "ab".repeat(2_048),
+    "ab".repeat(2_048) + "c",
+  )
+  var joined = 0
+  with_server(() => joined = send_password("/join", "annabelle", password).status())
+  with_server(() => {
+    ann = admit("annabelle", :applicant).0
+    expect change_password(ann, "annabelle password", password).status() == joined
+    expect send_login("/login", "annabelle").status() == if joined == 200 { 401 } else { 200 }
+  })
+}
+
+test "a token alone doesn't change a password, and nor does a password alone" {
+  with_server(() => {
+    rex = reviewer("rex")
+    expect change_password(anonymous(), "rex password", "a better secret").status() == 401
+    for guess in ["", "chair password", "x".repeat(5_000)] {
+      expect change_password(rex, guess, "a better secret").status() == 403
+    }
+
+    for body in [
+      `{"new_password":"a better secret"}`,
+      `{"old_password":null,"new_password":"a better secret"}`,
+    ] {
+      expect rex.put("/password", body).status() == 400
+    }
+
+    expect access_of(rex) == :reviewer and access_of(log_in("rex")) == :reviewer
+  })
+}
+
+test "when two changes of a password race with a login, only one change's token works" {
+  with_server(() => {
+    clients = [reviewer("rex"), log_in("rex")]
+    replies = simulate(only: [], () => tasks.map_index(3, i => if i < 2 {
+      change_password(clients[i], "rex password", "better secret {i}")
+    } else {
+      send_login("/login", "rex")
+    }))
+
+    expect replies[..2].count(reply => reply.status() == 200) == 1
+    for i, reply in replies {
+      is_winner = i < 2 and reply.status() == 200
+      expect (send_password("/login", "rex", "better secret {i}").status() == 200) == is_winner
+      if reply.status() == 200 {
+        expect (access_of(as_user("rex").with_login(reply)) is not none) == is_winner
+      }
+    }
+
+    for client in clients { expect access_of(client) is none }
+  })
+}
+
+test "whatever fails, the earlier tokens end if and only if the password changes" {
+  with_server(() => {
+    rex = reviewer("rex")
+    reply = simulate(() => change_password(rex, "rex password", "a better secret"))
+
+    power_loss()
+    start([])
+    is_changed = send_password("/login", "rex", "a better secret").status() == 200
+    if reply.end is :status(200) { expect is_changed }
+    expect send_login("/login", "rex").status() == if is_changed { 401 } else { 200 }
+    expect change_password(rex, "rex password", "a better secret").status()
+      == if is_changed { 401 } else { 200 }
   })
 }
 
