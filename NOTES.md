@@ -33,10 +33,12 @@
    the file's own rows, and how many findings they had.
 9. Once a new chair is added, they're the only chair, and no start ever leaves a board that had a
    chair with none.
+10. A password is changed only by a member who gives their old one, and no earlier token of theirs
+    works afterwards.
 
 ## Other rules
 - Anyone can join, but is an applicant until the chair gives them a role. Making someone an applicant
-  again ends their access. Accounts and files are never deleted, and no route changes a password.
+  again ends their access. Accounts and files are never deleted, and nobody can reset a forgotten password.
 - Only the server's operator adds a chair, by a handover (README.md). Data from an earlier version
   may have several chairs, who all stay until the next one.
 - The threshold is at least 2. Changing it applies to waiting files, and leaves decisions as they are.

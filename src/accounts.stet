@@ -1,5 +1,7 @@
-// Signing up, logging in and out. No route deletes an account, since the record of each file has to
-// go on naming who uploaded it and who decided on it.
+// Signing up, logging in and out, and changing a password. No route deletes an account, since the
+// record of each file has to go on naming who uploaded it and who decided on it.
+import json { Json }
+import server/account { Password }
 import server/http { Anyone, NoLimit, Request, Response, SignedIn }
 import server/members
 import server/verbs { Verbs }
@@ -12,6 +14,7 @@ pub fn add_routes(edit router: http.Router<Text>) {
   router.with(members.slow, group => {
     group.write("POST /join", join)
     group.write("POST /login", log_in)
+    group.write("PUT /password", change_password)
   })
 }
 
@@ -26,4 +29,14 @@ fn log_in(_: Anyone<NoLimit>, request: Request) -> Response {
 
 fn log_out(caller: SignedIn<Text>, request: Request) -> Response {
   members.log_out(request, caller, database)
+}
+
+data PasswordChange is Json { old_password: Password, new_password: Password }
+
+// This ends all of the caller's sessions, and adds the `token` of a new one to the reply.
+fn change_password(caller: SignedIn<Text>, request: Request, change: PasswordChange) -> Response {
+  PasswordChange { old_password, new_password } = change
+  members.new_password(request, caller, old_password, new_password, database, (_, member) => {
+    member.to_response()
+  })
 }

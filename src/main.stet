@@ -28,6 +28,9 @@ claim never uses Screening.new except [
 // A role changes only by the chair's request, or by a handover.
 claim never uses members.set_role except [board.set_role, board.add_chair_from_env]
 
+// This would replace a password without asking for the old one.
+claim never uses members.set_password
+
 fn add_routes(edit router: http.Router<Text>) {
   accounts.add_routes(edit router)
   board.add_routes(edit router)

@@ -897,7 +897,9 @@ test "the server agrees with a model that tries every pair" (
 
 // One researcher, who has a file in each state, and the board.
 fn set_up_customer(name: Str) -> Customer {
-  (owner, rex, chair) = (researcher(name), reviewer("reviewer{name}"), log_in("chair"))
+  renewed = change_password(researcher(name), "{name} password", "{name} password")
+  (owner, rex, chair) =
+    (as_user(name).with_login(renewed), reviewer("reviewer{name}"), log_in("chair"))
   ids = ["A,0,15,50", "A,0,16,53", "A,0,17,7", "A,0,18,55"].map(rows => {
     owner.post("/files?name={name}.csv", csv_of(rows.replace("A", name)), :text).text_at("id")
   })
