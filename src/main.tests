@@ -756,6 +756,26 @@ test "whatever fails, the earlier tokens end if and only if the password changes
   })
 }
 
+// ## Names
+
+fn join_as(name: Str) -> Reply { send_password("/join", name, "a better secret") }
+
+test "nobody joins under a member's name in letters that look the same" {
+  with_server(() => {
+    _ = (researcher("ann"), reviewer("rex"))
+    for name in ["r\u{435}x", "ｒｅｘ"] {
+      refused = join_as(name)
+      expect refused.status() == 400 and refused.text_at("error") == "bad_name"
+    }
+
+    taken = join_as("REX")
+    expect taken.status() == 409 and taken.text_at("error") == "taken"
+    expect join_as("o'neil").status() == 200
+    expect roster(log_in("chair"))
+      == "chair: chair, ann: researcher, rex: reviewer, o'neil: applicant"
+  })
+}
+
 // ## Against a plain model
 
 type Slot = Int where 0 <= it <= 3
