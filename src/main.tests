@@ -776,6 +776,37 @@ test "nobody joins under a member's name in letters that look the same" {
   })
 }
 
+// Whether a name may have this character between two letters.
+fn is_name_char(c: Char) -> Bool { c is ' '..='~' and c != '/' }
+
+fn check_names(chars: [Char]) {
+  with_server(() => {
+    var expected = "chair: chair"
+    for at, c in chars {
+      name = "a{c}z{at}"
+      reply = join_as(name)
+      if is_name_char(c) {
+        expect reply.status() == 200 and reply.text_at("name") == name
+        expected += ", {name}: applicant"
+      } else {
+        expect reply.status() == 400 and reply.text_at("error") == "bad_name"
+      }
+    }
+
+    expect roster(log_in("chair")) == expected
+  })
+}
+
+test "a new member's name is printable ASCII" (chars: [Char; 16]) { check_names(chars) }
+
+test "a name may have any printable ASCII character but a slash" {
+  check_names(List.filled_by(128, code => Char(u8(code))))
+}
+
+test "a name isn't let in because it folds or normalizes to ASCII" {
+  check_names(['\u{212a}', '\u{17f}', '\u{37e}', '\u{1fef}', '\u{131}', '\u{fb01}', '\u{301}'])
+}
+
 // ## Against a plain model
 
 type Slot = Int where 0 <= it <= 3
