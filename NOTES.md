@@ -13,9 +13,6 @@
 - **Does it matter that the server is busy after an upload?** The reply doesn't wait for the checks,
   but they run just after it, and many findings take longer than none. A researcher who can measure
   the server's load might still learn something. Each try leaves a file for the reviewers to see.
-- **How does the chair know who an applicant is?** A name is all that's shown, and anyone may take
-  one that's free or that looks like another, such as `rex` with a Cyrillic e. So the chair has to
-  ask the person for their id before giving a role.
 - **What happens after a restore?** Releases made since the backup are forgotten, though their files
   have left. A file that clashes with one of those then passes unflagged, and nothing warns of it.
 
@@ -39,6 +36,8 @@
 ## Other rules
 - Anyone can join, but is an applicant until the chair gives them a role. Making someone an applicant
   again ends their access. Accounts and files are never deleted, and nobody can reset a forgotten password.
+- Only `POST /join` keeps names to ASCII. `CHAIR_NAME` and a name from an earlier version may be in
+  any script, and joining under one of those gets 409 `taken`.
 - Only the server's operator adds a chair, by a handover (README.md). Data from an earlier version
   may have several chairs, who all stay until the next one.
 - The threshold is at least 2. Changing it applies to waiting files, and leaves decisions as they are.

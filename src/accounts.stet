@@ -1,5 +1,6 @@
 // Signing up, logging in and out, and changing a password. No route deletes an account, since the
 // record of each file has to go on naming who uploaded it and who decided on it.
+import error
 import json { Json }
 import server/account { Password }
 import server/http { Anyone, NoLimit, Request, Response, SignedIn }
@@ -20,7 +21,15 @@ pub fn add_routes(edit router: http.Router<Text>) {
 
 // server/members limits the rate of these two itself.
 fn join(_: Anyone<NoLimit>, request: Request) -> Response {
-  members.sign_up_by_name(request, database)
+  login = members.login_in(request, "name")
+  members.sign_up_and_log_in(request, login, database, (_, member) => {
+    // Other scripts have letters that look like a member's. This only runs if the name is free.
+    if not login.name.is_ascii() {
+      fail error.bad_request("a name may have only ASCII characters", code: "bad_name")
+    }
+
+    member.to_member().to_response()
+  })
 }
 
 fn log_in(_: Anyone<NoLimit>, request: Request) -> Response {
