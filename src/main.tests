@@ -291,6 +291,32 @@ test "a reason doesn't cover findings that came after it was written" {
   })
 }
 
+// The body of a release for a file that has one finding.
+fn explained_by(reason: Str) -> Text {
+  seen = json.object().put("threshold", 10).put("findings", 1)
+  json.object().put("reason", reason).object("seen", seen).finish()
+}
+
+test "a reason needs a letter that shows, in any script" {
+  with_server(() => {
+    (ann, rex) = (researcher("ann"), reviewer("rex"))
+    (id, unflagged) = (submit(ann, "Q,0,1,3"), submit(ann, "Z,0,1,50"))
+    for blank in ["\u{3164}", "\u{115f}", "\u{1160}", "\u{ffa0}", "\u{3164} 12"] {
+      body = explained_by(blank)
+      for reply in [release(rex, id, body), refuse(rex, id, blank), release(rex, unflagged, body)] {
+        expect reply.status() == 400 and reply.text_at("error") == "bad_request"
+      }
+    }
+
+    download = ann.get("/files/{id}/download")
+    expect download.status() == 409 and download.text_at("error") == "not_released"
+
+    expect release(log_in("chair"), id, explained_by("理由")).status() == 204
+    expect ann.get("/files/{id}/download").body == csv_of("Q,0,1,3")
+    expect ann.get("/files/{id}").text_at("reason") == "理由"
+  })
+}
+
 // ## Taking a file out
 
 test "a file leaves only once it's released, untouched, and only for its researcher" {
