@@ -28,6 +28,16 @@ pub type Reason = Text
   where it.char_count() <= 4_000 and it.chars.any(c => unicode.is_letter(c)),
     "must be words, of up to 4,000 characters"
 
+// Unicode's letters include the Hangul fillers, which it says to ignore, and the full and half
+// blanks of Egyptian hieroglyphs.
+fn has_visible_letter(text: Str) -> Bool {
+  text.chars.any(c => {
+    unicode.is_letter(c)
+      and not unicode.is_default_ignorable(c)
+      and c is not '\u{13441}' | '\u{13442}'
+  })
+}
+
 pub type Status = waiting | released | refused
 pub type Verdict = released(findings: Size) | refused
 
@@ -151,6 +161,14 @@ pub State is saved_state.Stored {
     kept_has_reason =
       tx.keeps_rule("only the release of an unflagged file needs no reason", has_reason)
     proved require kept_has_reason
+
+    is_readable = files.all_changes(before.files, (_, _, new_file) => {
+      reason = new_file?.decision?.reason else return true
+      has_visible_letter(reason)
+    })
+
+    kept_is_readable = tx.keeps_rule("a new reason has a letter that shows", is_readable)
+    proved require kept_is_readable
 
     has_basis = files.all_changes(before.files, (_, _, new_file) => {
       decision = new_file?.decision else return true

@@ -113,6 +113,21 @@ test "only the release of an unflagged file needs no reason" {
   expect not may_release(1, none, "f")
 }
 
+test "a new reason has a letter that shows" {
+  blank: Reason = each("\u{3164}", "\u{115f} 12")
+  refused = File { ..file_of("ann"), decision: decision_by("rex", :refused, blank) }
+  expect not is_allowed("rex", :reviewer, state => state.files.put("f", refused))
+  expect not may_release(each(0, 1), blank, "f")
+}
+
+test "every letter of every script counts, but for six blanks, and nothing else does" {
+  blanks = [0x115f, 0x1160, 0x3164, 0xffa0, 0x13441, 0x13442]
+  for code in 0..=0x10ffff {
+    c = Char.of(u32(code)) else continue
+    expect has_visible_letter("1 {c}.") == (unicode.is_letter(c) and not blanks.has(code))
+  }
+}
+
 test "a released file becomes the next release, which is never forgotten" {
   expect not may_release(0, none, "old")
   expect not is_allowed("cy", :chair, state => state.releases.remove(1))
