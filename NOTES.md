@@ -32,6 +32,7 @@
    chair with none.
 10. A password is changed only by a member who gives their old one, and no earlier token of theirs
     works afterwards.
+11. Every new refusal, and every new release of a flagged file, has a reason with a letter that shows.
 
 ## Other rules
 - Anyone can join, but is an applicant until the chair gives them a role. Making someone an applicant
@@ -55,8 +56,10 @@
   It never gets one if it's decided first, or if three tries each pass 60 s or meet a restart.
 - A researcher isn't told whether a file is flagged, but does see the reason for a decision, so a
   reviewer shouldn't quote a small count in it.
-- A refusal always needs a reason. A reason has at least one letter, and at most 4,000 characters.
-  Nothing checks that it makes sense, or that its reviewer opened the evidence.
+- A reason has at most 4,000 characters, and at least one letter that shows, in any script, even if
+  the file needed none. The Hangul fillers (U+115F, U+1160, U+3164 and U+FFA0) and the hieroglyphic
+  blanks (U+13441 and U+13442) don't count. A blank reason from an earlier version stays as it is.
+- Nothing checks that a reason makes sense, or that its reviewer opened the evidence.
 - A waiting file's evidence is worked out afresh each time. A decided file's is as it stood then.
 - A page of findings ends early once it shows 2 MiB of area codes, and a list of files ends early if
   they're large. Only a missing `next` means that there are no more.

@@ -7,7 +7,7 @@ import ./evidence { FindingView }
 import ./paging { PageSize, Paging }
 import ./roles { Reviewer }
 import ./screening { Summary }
-import ./state { database, File, Reason, Status }
+import ./state { database, File, NewReason, Status }
 
 pub fn add_routes(edit router: http.Router<Text>) {
   router.read("GET /reviews", list)
@@ -83,7 +83,7 @@ fn show_file(by: Reviewer, id: Str) -> Response {
   http.user_file_download("text/csv", "quarantined.csv", copy text.value.bytes)
 }
 
-data Refusal is Json { reason: Reason }
+data Refusal is Json { reason: NewReason }
 
 fn refuse(by: Reviewer, request: Request, id: Str, refusal: Refusal) -> Response {
   database.write(request, by.caller, (state, tx) => {
@@ -93,7 +93,7 @@ fn refuse(by: Reviewer, request: Request, id: Str, refusal: Refusal) -> Response
 }
 
 // An unflagged file needs neither field. `seen` is the summary that came with the evidence.
-data Approval is Json { reason: Reason?, seen: Summary? }
+data Approval is Json { reason: NewReason?, seen: Summary? }
 
 fn release(by: Reviewer, request: Request, id: Str, approval: Approval) -> Response {
   review = database.read(request, state => state.review(by, id))

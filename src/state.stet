@@ -24,9 +24,12 @@ pub type FileName = Text
 
 const name_bytes = ascii_set_where(c => c is 'a'..='z' | 'A'..='Z' | '0'..='9' | '.' | '-' | '_')
 
+// A reason as it's stored. One from an earlier version may have only letters that are blank.
 pub type Reason = Text
   where it.char_count() <= 4_000 and it.chars.any(c => unicode.is_letter(c)),
     "must be words, of up to 4,000 characters"
+
+pub type NewReason = Reason where has_visible_letter(it), "must have a letter that shows"
 
 // Unicode's letters include the Hangul fillers, which it says to ignore, and the full and half
 // blanks of Egyptian hieroglyphs.
@@ -289,7 +292,7 @@ pub fn State.record_findings(edit self, id: Str, findings: Size) {
   }
 }
 
-pub fn State.refuse(edit self, tx: Tx, id: Str, reason: Reason) {
+pub fn State.refuse(edit self, tx: Tx, id: Str, reason: NewReason) {
   claim succeeds
     == (tx.role >= Role.reviewer.rank
       and (old @files).row(id) is some(waiting)
@@ -308,7 +311,7 @@ pub fn State.refuse(edit self, tx: Tx, id: Str, reason: Reason) {
 // `review` was made just before this change, since the checks can take too long to run while other
 // writers wait. They're finished here, against any release that has been saved in between.
 // `seen` is the evidence that the reviewer gave `reason` for.
-pub fn State.release(edit self, tx: Tx, review: Review, reason: Reason?, seen: Summary?) {
+pub fn State.release(edit self, tx: Tx, review: Review, reason: NewReason?, seen: Summary?) {
   spec rows = review.screening.rows
   spec is_flagged = not is_safe(rows.value, (old self).history(), old @threshold)
 
