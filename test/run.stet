@@ -2,11 +2,9 @@
 // It starts in an empty folder, with the program's path in PROGRAM and its address in URL.
 import exec
 import json { Json }
-import settings
 import web
+import ./server { sign_in, start }
 
-data Login is Json { name: Text, password: Text }
-data Joined is Json { id: Text, token: Text }
 data Uploaded is Json { id: Text }
 data Summary is Json { threshold: Int, findings: Int }
 data Review is Json { summary: Summary }
@@ -15,34 +13,6 @@ data Approval is Json { reason: Text, seen: Summary }
 const max_rows = 10_000
 const max_bytes = 1 << 20
 const header = "areas,age_from,age_to,count\n"
-const password = "a long password"
-
-// Starts the server, and waits until it says that it's ready.
-fn start() -> exec.Child {
-  program = settings.program("PROGRAM") else panic("PROGRAM isn't set")
-  options = exec.Start {
-    output: :pipe,
-    error: :inherit,
-    env: [
-      exec.Variable { name: "CHAIR_NAME", value: "chair" },
-      exec.Variable { name: "CHAIR_PASSWORD", value: password },
-    ],
-    overrides: exec.any_environment(),
-  }
-
-  :started(server) = exec.start(program, options) else panic("the server didn't start")
-  if Exec.stream(server, :output)?.next() is none { panic("the server didn't start") }
-  server
-}
-
-// Sends `name`'s password to /join or /login, and returns their client and their id.
-fn sign_in(path: Url, name: Str) -> (web.Client, Text) {
-  url = settings.url("URL") else panic("URL isn't set")
-  var client = web.Client { site: web.site(url), timeout: 90s }
-  joined = client.post_json<Joined>(path, json.encode(Login { name, password }))
-  client.auth = web.bearer_from_secret(copy joined.token, url)
-  (client, joined.id)
-}
 
 fn admit(name: Str, role: Str) -> web.Client {
   ((client, id), (chair, _)) = (sign_in("/join", name), sign_in("/login", "chair"))
@@ -107,7 +77,7 @@ fn check_upload_time(ann: web.Client, bo: web.Client, rex: web.Client) {
 }
 
 fn main() {
-  var server = start()
+  var server = start("chair")
   (ann, rex) = (admit("ann", "researcher"), admit("rex", "reviewer"))
   largest = largest_table(50)
   (first, second) = (upload(ann, largest), upload(ann, largest_table(53)))
@@ -115,7 +85,7 @@ fn main() {
 
   // The release is really on the disk, and counts against the file that was waiting.
   _ = exec.stop(server, :kill, 0s)
-  server = start()
+  server = start("chair")
   if ann.get("/files/{first}/download").body != largest.bytes { panic("the file has changed") }
   release(rex, second, findings: max_rows)
 
