@@ -1,20 +1,7 @@
 # Notes
 
 ## Open questions about the spec
-- **Is a count of 0 small?** Here it isn't, since the spec flags only *positive* differences. A board
-  that treats an empty cell as revealing has to look for those by eye.
-- **What if the inner row has the larger count?** That difference is negative, so it isn't flagged,
-  though it shows that the two rows can't be counting the same people.
-- **Do areas contain each other?** The spec gives no map, so each code stands for an area that's
-  apart from all others. A county has to be written as the set of its districts. If it's given a
-  code of its own, no nesting with them is found.
-- **Do all tables count the same people?** A row has no topic or census year, so every row is
-  compared with every other, whoever uploaded it. That can flag too much, but never too little.
-- **Does it matter that the server is busy after an upload?** The reply doesn't wait for the checks,
-  but they run just after it, and many findings take longer than none. A researcher who can measure
-  the server's load might still learn something. Each try leaves a file for the reviewers to see.
-- **What happens after a restore?** Releases made since the backup are forgotten, though their files
-  have left. A file that clashes with one of those then passes unflagged, and nothing warns of it.
+None.
 
 ## Rules that must always hold
 1. No file leaves until a reviewer has released it, and nobody reviews their own file.
@@ -36,12 +23,18 @@
 
 ## Other rules
 - Anyone can join, but is an applicant until the chair gives them a role. Making someone an applicant
-  again ends their access. Accounts and files are never deleted, and nobody can reset a forgotten password.
+  again ends their access. Accounts and files are never deleted, and nobody can reset a forgotten
+  password.
 - Only `POST /join` keeps names to ASCII. `CHAIR_NAME` and a name from an earlier version may be in
   any script, and joining under one of those gets 409 `taken`.
 - Only the server's operator adds a chair, by a handover (README.md). Data from an earlier version
   may have several chairs, who all stay until the next one.
 - The threshold is at least 2. Changing it applies to waiting files, and leaves decisions as they are.
+- A count of 0 isn't small. A board that treats an empty cell as revealing has to look for it by eye.
+- A negative difference, where the inner row has the larger count, isn't flagged.
+- No area's code contains another. A county has to be written as the set of its districts, since no
+  nesting with them is found if it has a code of its own.
+- All tables count the same people, so every row is compared with every other, whoever uploaded it.
 - Two rows for the same areas and ages are nested, so they're flagged if their counts differ a little.
 - Waiting and refused files aren't compared with each other, or held against a release.
 - A pair that's wholly in earlier releases isn't held against a new file.
@@ -54,6 +47,8 @@
 - A researcher may have 100 files waiting, and can't withdraw one.
 - A file's findings are counted just after its upload, and until then it has no `findings_at_upload`.
   It never gets one if it's decided first, or if three tries each pass 60 s or meet a restart.
+- The server may be busy after an upload, while it counts the findings. A researcher who can measure
+  its load might learn something from that, though each try leaves a file for the reviewers to see.
 - A researcher isn't told whether a file is flagged, but does see the reason for a decision, so a
   reviewer shouldn't quote a small count in it.
 - A reason has at most 4,000 characters, and at least one letter that shows, in any script, even if
@@ -63,3 +58,4 @@
 - A waiting file's evidence is worked out afresh each time. A decided file's is as it stood then.
 - A page of findings ends early once it shows 2 MiB of area codes, and a list of files ends early if
   they're large. Only a missing `next` means that there are no more.
+- A restore forgets the releases that were made after its backup. README.md says what to do then.
