@@ -13,13 +13,19 @@ None.
 6. The file that leaves is the one that was uploaded, byte for byte, and a decision is final.
 7. A researcher sees no evidence, and nothing of anyone else's files. Their replies never wait for
    the checks, whose speed would show both.
-8. A decision records the threshold and the releases that it was made under. A release also records
-   the file's own rows, and how many findings they had.
+8. A decision records the threshold, the releases and the checks that it was made under. A release
+   also records the file's own rows, and how many findings they had.
 9. Once a new chair is added, they're the only chair, and no start ever leaves a board that had a
    chair with none.
 10. A password is changed only by a member who gives their old one, and no earlier token of theirs
     works afterwards.
 11. Every new refusal, and every new release of a flagged file, has a reason with a letter that shows.
+12. Every small remainder that README.md's rule finds is flagged, in the file alone or with any one
+    earlier release.
+13. Every remainder that's shown is real: its parts are nested in its total, no two overlap, and
+    `people` is the total's count less their sum.
+14. A decided file's evidence stays as it stood then. One that was decided before remainders were
+    checked shows none, though its rows count in later files' checks if it was released.
 
 ## Other rules
 - Anyone can join, but is an applicant until the chair gives them a role. Making someone an applicant
@@ -37,7 +43,7 @@ None.
 - All tables count the same people, so every row is compared with every other, whoever uploaded it.
 - Two rows for the same areas and ages are nested, so they're flagged if their counts differ a little.
 - Waiting and refused files aren't compared with each other, or held against a release.
-- A pair that's wholly in earlier releases isn't held against a new file.
+- A pair or a remainder that's wholly in earlier releases isn't held against a new file.
 - An area's code is 1 to 64 letters, digits, `-` or `_`. Case, order, repeats and spaces around a
   code don't matter, but `01` and `1` are different areas.
 - Ages go from 0 to 120, and 120 stands for everyone that old or older. So `0,120` contains `85,`.
@@ -47,6 +53,7 @@ None.
 - A researcher may have 100 files waiting, and can't withdraw one.
 - A file's findings are counted just after its upload, and until then it has no `findings_at_upload`.
   It never gets one if it's decided first, or if three tries each pass 60 s or meet a restart.
+  A count from before remainders were checked is kept, so it may be lower than the file's summary.
 - The server may be busy after an upload, while it counts the findings. A researcher who can measure
   its load might learn something from that, though each try leaves a file for the reviewers to see.
 - A researcher isn't told whether a file is flagged, but does see the reason for a decision, so a
@@ -55,7 +62,8 @@ None.
   the file needed none. The Hangul fillers (U+115F, U+1160, U+3164 and U+FFA0) and the hieroglyphic
   blanks (U+13441 and U+13442) don't count. A blank reason from an earlier version stays as it is.
 - Nothing checks that a reason makes sense, or that its reviewer opened the evidence.
-- A waiting file's evidence is worked out afresh each time. A decided file's is as it stood then.
-- A page of findings ends early once it shows 2 MiB of area codes, and a list of files ends early if
-  they're large. Only a missing `next` means that there are no more.
+- A waiting file's evidence is worked out afresh each time, by today's checks.
+- A page of findings ends early once it shows 2 MiB of area codes, where each part of a remainder
+  counts as 100 bytes more. A finding is never split. A list of files ends early if they're large.
+  Only a missing `next` means that there are no more.
 - A restore forgets the releases that were made after its backup. README.md says what to do then.
