@@ -78,7 +78,7 @@ pub fn Row.reveals_with(self, inner: Row, threshold: Threshold) -> Bool {
     and @has_areas_of(inner)
 }
 
-fn Row.has_areas_of(self, inner: Row) -> Bool {
+pub fn Row.has_areas_of(self, inner: Row) -> Bool {
   claim result == every area in inner.areas { @areas.has(area) }
 
   var at = 0

@@ -1,0 +1,79 @@
+import ./count_table
+import ./samples { Sample, family_of, model_left, model_parts }
+
+fn table_of(lines: Str) -> List<Row> {
+  count_table.parse("areas,age_from,age_to,count\n{lines.replace(" / ", "\n")}")
+}
+
+// Takes the other rows from the first, and returns the lines of its parts.
+fn subtract(lines: Str, by: Axis) -> (List<Size>, Subtraction, Row) {
+  rows = table_of(lines)
+  var subtraction = Subtraction(by)
+  taken = subtraction.take_parts(rows, candidates_in(rows, rows[0], by))
+  (taken.map(at => rows[at].line), subtraction, rows[0])
+}
+
+fn part_lines(lines: Str, by: Axis) -> List<Size> { subtract(lines, by).0 }
+
+fn is_flagged(lines: Str) -> Bool {
+  (_, subtraction, total) = subtract(lines, :age)
+  subtraction.leaves_few(total, 10)
+}
+
+fn left_by(lines: Str, by: Axis) -> Left {
+  (_, subtraction, total) = subtract(lines, by)
+  subtraction.left_of(total)
+}
+
+test "by age, a candidate has the same areas, a narrower range and someone in it" {
+  other = each("A;B,5,64,9", "A;B,4,20,9", "A;B,20,65,9", "A,5,20,9", "A;B;C,5,20,9", "A;B,5,20,0")
+  expect part_lines("A;B,5,64,99 / {other} / b;a,5,63,1", :age) == [4]
+}
+
+test "by area, a candidate has the same range, just some of the areas and someone in it" {
+  other = each("A;B;C,5,64,9", "A;D,5,64,9", "A,5,63,9", "A,4,64,9", "A,5,64,0")
+  expect part_lines("A;B;C,5,64,99 / {other} / A;C,5,64,1", :area) == [4]
+}
+
+test "parts are taken from the largest down, with ties in line order, unless they overlap" {
+  expect part_lines("A,0,,99 / A,0,9,5 / A,10,20,7 / A,20,30,7 / A,21,,6", :age) == [4, 6, 3]
+  expect part_lines("A;B;C;D,0,,99 / D,0,,5 / A;C,0,,7 / B;C,0,,7 / B,0,,6", :area) == [4, 6, 3]
+}
+
+test "a remainder is small from 1 to just under the threshold, and takes two parts" {
+  expect is_flagged("A,0,,{each(501, 509)} / A,0,49,300 / A,50,{each("94", "")},200")
+  expect not is_flagged("A,0,,{each(0, 499, 500, 510)} / A,0,49,300 / A,50,94,200")
+  expect not is_flagged("A,0,,503 / A,0,49,500")
+}
+
+test "the largest counts don't overflow" {
+  most = Int.max_value()
+  expect is_flagged("A,0,,{most} / A,0,49,{most - 4} / A,50,94,1")
+  expect not is_flagged("A,0,,1 / A,0,49,{most} / A,50,94,{most}")
+}
+
+test "what's left is in order, in runs that are as long as possible" {
+  expect left_by("A;B,0,,99 / A;B,60,119,9 / A;B,1,9,8 / A;B,10,50,7", :age)
+    == Left { areas: ["A", "B"], ages: [(0, 0), (51, 59), (120, 120)] }
+  expect left_by("D;C;B;A,5,9,99 / C,5,9,9 / A,5,9,8", :area)
+    == Left { areas: ["B", "D"], ages: [(5, 9)] }
+  expect left_by("A;B,5,9,99 / B,5,9,9 / A,5,9,8", :area) == Left { areas: [], ages: [(5, 9)] }
+}
+
+test "it takes the parts that a model of people does, and leaves the same" (
+  first: List<Sample>,
+  second: List<Sample>,
+  by: Axis,
+) {
+  files: List<(Size, List<Row>)> = [(0, family_of(first, by)), (1, family_of(second, by))]
+  for total in files[1].1 {
+    var subtraction = Subtraction(by), parts = List<(Size, Row)>()
+    for (file, rows) in files {
+      taken = subtraction.take_parts(rows, candidates_in(rows, total, by))
+      parts += taken.map(at => (file, rows[at]))
+    }
+
+    expect parts == model_parts(total, by, files)
+    expect subtraction.left_of(total) == model_left(total, by, parts)
+  }
+}
