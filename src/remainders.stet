@@ -1,5 +1,5 @@
-// What's left of one total when its parts are taken from it. The rows come from two files, which
-// are gone through in turn. For a file alone, the second is empty.
+// What's left of one total when its parts are taken from it. They come from another file, `other`,
+// and then from the total's `own`. To check a file alone, pass it as both.
 import ./rows { Row, Threshold, is_nested, is_small_group, oldest_age }
 
 // The two ways in which a total is checked.
@@ -11,7 +11,7 @@ pub spec fn is_candidate(total: Row, by: Axis, row: Row) -> Bool {
   has_same_ages = row.age_from == total.age_from and row.age_to == total.age_to
   row.count > 0 and is_nested(total, row) and match by {
     :age => row.areas == total.areas and not has_same_ages
-    :area => has_same_ages and row.areas != total.areas
+    :area => has_same_ages and row.areas.size < total.areas.size
   }
 }
 
@@ -55,27 +55,30 @@ pub spec fn rows_at(rows: [Row], positions: [Size]) -> [Row] {
   positions.filter_map(at => rows.get(at))
 }
 
-pub spec fn parts_of(total: Row, by: Axis, first: [Row], second: [Row]) -> [Row] {
-  from_first = with_taken([], by, rows_at(first, candidates_of(total, by, first)))
-  with_taken(from_first, by, rows_at(second, candidates_of(total, by, second)))
+pub spec fn parts_from(total: Row, by: Axis, rows: [Row], earlier: [Row]) -> [Row] {
+  with_taken(earlier, by, rows_at(rows, candidates_of(total, by, rows)))
+}
+
+pub spec fn parts_of(total: Row, by: Axis, other: [Row], own: [Row]) -> [Row] {
+  parts_from(total, by, own, parts_from(total, by, other, []))
 }
 
 pub spec fn leaves_small_group(
   total: Row,
   by: Axis,
-  first: [Row],
-  second: [Row],
+  other: [Row],
+  own: [Row],
   threshold: Int,
 ) -> Bool {
-  parts = parts_of(total, by, first, second)
+  parts = parts_of(total, by, other, own)
   parts.size >= 2
-    and parts_of(total, by, first, []).size >= 1
+    and parts_from(total, by, other, []).size >= 1
     and is_small_group(total.count - parts.sum(row => row.count), threshold)
 }
 
 // ## Candidates
 
-pub fn has_candidate(total: Row, by: Axis, row: Row) -> Bool {
+pub inline fn has_candidate(total: Row, by: Axis, row: Row) -> Bool {
   claim result == is_candidate(total, by, row)
 
   has_same_ages = row.age_from == total.age_from and row.age_to == total.age_to
@@ -84,14 +87,12 @@ pub fn has_candidate(total: Row, by: Axis, row: Row) -> Bool {
       and row.age_to <= total.age_to
       and not has_same_ages
       and row.areas == total.areas
-    :area => has_same_ages and row.areas != total.areas and total.has_areas_of(row)
+    :area => has_same_ages and row.areas.size < total.areas.size and total.has_areas_of(row)
   }
 }
 
 // Tries every row.
-pub fn candidates_in(rows: [Row], total: Row, by: Axis) -> List<Size> {
-  claim result == candidates_of(total, by, rows)
-
+fn candidates_in(rows: [Row], total: Row, by: Axis) -> List<Size> {
   var found = List<Size>()
   for at, row in rows {
     if has_candidate(total, by, row) { found.push(at) }
@@ -107,39 +108,48 @@ pub fn put_in_order(edit positions: List<Size>, rows: [Row]) {
 
 // ## Taking the parts
 
-// The parts that have been taken from a total so far. Only the ages or only the areas are marked.
+// The parts that have been taken from a total so far. By area, `areas` has theirs. By age,
+// `free_end[age]` is where the total's uncovered ages that run on from `age` end, so that most rows
+// are ruled out by one comparison.
 pub type Subtraction {
+  pub readonly total: read Row,
   pub readonly by: Axis,
   pub readonly part_count: Size = 0,
   pub readonly people: i128 = 0,  // Two counts may add up to more than an Int.
-  has_age: [Bool; oldest_age + 1] = [false; oldest_age + 1],
   areas: Set<Text> = Set(),
+  free_end: [u8; oldest_age + 1],
 }
 
-pub fn Subtraction.new(by: Axis) -> Subtraction { Subtraction { by } }
+pub fn Subtraction.new(total: Row, by: Axis) -> Subtraction {
+  var free_end: [u8; oldest_age + 1] = [0; oldest_age + 1]
+  free_end[total.age_from..].fill(u8(total.age_to + 1))
+  Subtraction { total, by, free_end }
+}
 
-// Goes through the rows at `candidates`, and returns the positions of those that it takes.
-pub fn Subtraction.take_parts(edit self, rows: [Row], candidates: [Size]) -> List<Size> {
+// Goes through the candidates among the rows at `shortlist`, and returns the positions of those
+// that it takes.
+pub fn Subtraction.take_parts(edit self, rows: [Row], shortlist: [Size]) -> List<Size> {
   var taken = List<Size>()
-  for at in candidates {
-    if @overlaps(rows[at]) { continue }
-    @add(rows[at])
-    taken.push(at)
+  for at in shortlist {
+    if @has_room_for(rows[at]) and has_candidate(@total, @by, rows[at]) {
+      @add(rows[at])
+      taken.push(at)
+    }
   }
 
   taken
 }
 
-fn Subtraction.overlaps(self, row: Row) -> Bool {
+inline fn Subtraction.has_room_for(self, row: Row) -> Bool {
   match @by {
-    :age => @has_age[row.age_from..=row.age_to].has(true)
-    :area => row.areas.any(area => @areas.has(area))
+    :age => row.age_to < @free_end[row.age_from]
+    :area => not row.areas.any(area => @areas.has(area))
   }
 }
 
 fn Subtraction.add(edit self, row: Row) {
   match @by {
-    :age => @has_age[row.age_from..=row.age_to].fill(true)
+    :age => for edit end in @free_end[..=row.age_to] { end = min(end, u8(row.age_from)) }
     :area => @areas.extend(row.areas)
   }
 
@@ -147,32 +157,41 @@ fn Subtraction.add(edit self, row: Row) {
   @people += row.count
 }
 
-pub fn Subtraction.leaves_few(self, total: Row, threshold: Threshold) -> Bool {
-  @part_count >= 2 and 0 < total.count - @people < threshold
+pub fn Subtraction.leaves_few(self, threshold: Threshold) -> Bool {
+  @part_count >= 2 and 0 < @total.count - @people < threshold
 }
+
+// ## The whole of a remainder
 
 // Whom a total's parts don't cover. `ages` has the first and the last age of each run.
 pub data Left { areas: List<Text>, ages: List<(Int, Int)> }
 
-pub fn Subtraction.left_of(self, total: Row) -> Left {
+// The parts are positions in each file, in the order that they were taken.
+pub data Remainder { other_parts: List<Size>, own_parts: List<Size>, left: Left }
+
+pub fn remainder_of(total: Row, by: Axis, other: [Row], own: [Row]) -> Remainder {
+  var subtraction = Subtraction(total, by)
+  other_parts = subtraction.take_parts(other, candidates_in(other, total, by))
+  own_parts = subtraction.take_parts(own, candidates_in(own, total, by))
+  Remainder { other_parts, own_parts, left: subtraction.left() }
+}
+
+fn Subtraction.left(self) -> Left {
   match @by {
-    :age => Left { areas: total.areas, ages: @ages_left_of(total) }
+    :age => Left { areas: @total.areas, ages: @ages_left() }
     :area => Left {
-      areas: total.areas.filter(area => not @areas.has(area)),
-      ages: [(total.age_from, total.age_to)],
+      areas: @total.areas.filter(area => not @areas.has(area)),
+      ages: [(@total.age_from, @total.age_to)],
     }
   }
 }
 
-fn Subtraction.ages_left_of(self, total: Row) -> List<(Int, Int)> {
-  var runs = List<(Int, Int)>()
-  for age in total.age_from..total.age_to + 1 {
-    if @has_age[age] { continue }
-    if runs.last() is some((from, to)) and to == age - 1 {
-      runs[runs.size - 1] = (from, age)
-    } else {
-      runs.push((age, age))
-    }
+fn Subtraction.ages_left(self) -> List<(Int, Int)> {
+  var runs = List<(Int, Int)>(), age: Int = @total.age_from
+  while age <= @total.age_to {
+    end = Int(@free_end[age])
+    if age < end { runs.push((age, end - 1)) }
+    age = max(age, end) + 1
   }
 
   runs

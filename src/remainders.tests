@@ -5,24 +5,23 @@ fn table_of(lines: Str) -> List<Row> {
   count_table.parse("areas,age_from,age_to,count\n{lines.replace(" / ", "\n")}")
 }
 
-// Takes the other rows from the first, and returns the lines of its parts.
-fn subtract(lines: Str, by: Axis) -> (List<Size>, Subtraction, Row) {
+// These take the other rows from the first.
+fn part_lines(lines: Str, by: Axis) -> List<Size> {
   rows = table_of(lines)
-  var subtraction = Subtraction(by)
-  taken = subtraction.take_parts(rows, candidates_in(rows, rows[0], by))
-  (taken.map(at => rows[at].line), subtraction, rows[0])
+  remainder = remainder_of(rows[0], by, rows, rows)
+  (remainder.other_parts + remainder.own_parts).map(at => rows[at].line)
 }
 
-fn part_lines(lines: Str, by: Axis) -> List<Size> { subtract(lines, by).0 }
-
 fn is_flagged(lines: Str) -> Bool {
-  (_, subtraction, total) = subtract(lines, :age)
-  subtraction.leaves_few(total, 10)
+  rows = table_of(lines)
+  var subtraction = Subtraction(rows[0], :age)
+  _ = subtraction.take_parts(rows, candidates_in(rows, rows[0], :age))
+  subtraction.leaves_few(10)
 }
 
 fn left_by(lines: Str, by: Axis) -> Left {
-  (_, subtraction, total) = subtract(lines, by)
-  subtraction.left_of(total)
+  rows = table_of(lines)
+  remainder_of(rows[0], by, rows, rows).left
 }
 
 test "by age, a candidate has the same areas, a narrower range and someone in it" {
@@ -65,15 +64,13 @@ test "it takes the parts that a model of people does, and leaves the same" (
   second: List<Sample>,
   by: Axis,
 ) {
-  files: List<(Size, List<Row>)> = [(0, family_of(first, by)), (1, family_of(second, by))]
-  for total in files[1].1 {
-    var subtraction = Subtraction(by), parts = List<(Size, Row)>()
-    for (file, rows) in files {
-      taken = subtraction.take_parts(rows, candidates_in(rows, total, by))
-      parts += taken.map(at => (file, rows[at]))
-    }
-
-    expect parts == model_parts(total, by, files)
-    expect subtraction.left_of(total) == model_left(total, by, parts)
+  (other, own) = (family_of(first, by), family_of(second, by))
+  for total in own {
+    remainder = remainder_of(total, by, other, own)
+    parts = model_parts(total, by, [(0, other), (1, own)])
+    expect remainder.other_parts.map(at => (0, other[at]))
+        + remainder.own_parts.map(at => (1, own[at]))
+      == parts
+    expect remainder.left == model_left(total, by, parts)
   }
 }

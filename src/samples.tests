@@ -53,7 +53,7 @@ pub fn family_of(samples: [Sample], by: Axis) -> List<Row> {
 }
 
 // A row, and the number of its file.
-pub type Filed = (Size, Row)
+pub type Filed = (Int, Row)
 
 fn model_is_candidate(total: Row, by: Axis, row: Row) -> Bool {
   (all, some_of) = (cells(total), cells(row))
@@ -66,7 +66,7 @@ fn model_is_candidate(total: Row, by: Axis, row: Row) -> Bool {
 }
 
 // Goes through the candidates of each of `files` in turn.
-pub fn model_parts(total: Row, by: Axis, files: [(Size, List<Row>)]) -> List<Filed> {
+pub fn model_parts(total: Row, by: Axis, files: [(Int, List<Row>)]) -> List<Filed> {
   var parts = List<Filed>(), covered = List<(Text, Int)>()
   for (file, rows) in files {
     var waiting = rows.filter(row => model_is_candidate(total, by, row))
@@ -79,6 +79,19 @@ pub fn model_parts(total: Row, by: Axis, files: [(Size, List<Row>)]) -> List<Fil
   }
 
   parts
+}
+
+// The parts, if they leave a small group and at least one is from the first of `files`.
+pub fn model_remainder(
+  total: Row,
+  by: Axis,
+  files: [(Int, List<Row>)],
+  threshold: Int,
+) -> List<Filed>? {
+  parts = model_parts(total, by, files)
+  people = total.count - parts.sum(part => part.1.count)
+  is_found = parts.size >= 2 and 1 <= people < threshold and parts.any(part => part.0 == files[0].0)
+  if is_found { parts } else { none }
 }
 
 pub fn model_left(total: Row, by: Axis, parts: [Filed]) -> Left {
