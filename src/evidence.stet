@@ -1,13 +1,16 @@
 // The findings, as a reviewer is shown them.
 import json { Json }
 import ./findings { Finding, Place }
+import ./remainders { Axis, Left, Remainder, remainder_of }
 import ./rows { Row }
 import ./screening { row_in }
 import ./state { Review }
 
 // A row can have a whole file's worth of areas, so a page also ends once it shows this much of
-// them.
+// them. A remainder can have thousands of parts with short codes, so each counts for about as much
+// more as the rest of its row takes up.
 const max_area_bytes = 2 << 20
+const bytes_per_part = 100
 
 pub data RowView {
   file: Text,
@@ -21,8 +24,13 @@ pub data RowView {
 // `people` is the size of the group that's exposed.
 pub data SmallCount { people: Int, row: RowView }
 pub data SmallDifference { people: Int, outer: RowView, inner: RowView }
+pub data SmallRemainder { people: Int, by: Axis, total: RowView, parts: List<RowView>, left: Left }
 
-pub type FindingView = small_count(SmallCount) | small_difference(SmallDifference)
+pub type FindingView =
+  | small_count(SmallCount)
+  | small_difference(SmallDifference)
+  | small_remainder(SmallRemainder)
+
 pub FindingView is Json { tag = :member("kind") }
 
 // The view has the finding's own rows, and the size of the group that they expose.
@@ -87,7 +95,18 @@ fn finding_view(review: Review, finding: Finding) -> FindingView {
       (outer, inner) = (row_view(review, outer_place), row_view(review, inner_place))
       :small_difference(SmallDifference { people: outer.count - inner.count, outer, inner })
     }
+    :small_remainder(total, by, other) => :small_remainder(remainder_view(review, total, by, other))
   }
+}
+
+fn remainder_view(review: Review, place: Place, by: Axis, other: Size) -> SmallRemainder {
+  screening = review.screening
+  Remainder { other_parts, own_parts, left } =
+    remainder_of(screening.row(place), by, screening.table(other), screening.table(place.table))
+  parts = other_parts.map(at => row_view(review, Place { table: other, at }))
+    + own_parts.map(at => row_view(review, Place { table: place.table, at }))
+  total = row_view(review, place)
+  SmallRemainder { people: total.count - parts.sum(part => part.count), by, total, parts, left }
 }
 
 fn row_view(review: Review, place: Place) -> RowView {
@@ -99,6 +118,9 @@ fn FindingView.area_bytes(self) -> Int {
   match self {
     :small_count(small) => small.row.area_bytes()
     :small_difference(pair) => pair.outer.area_bytes() + pair.inner.area_bytes()
+    :small_remainder(remainder) => remainder.total.area_bytes()
+      + remainder.parts.sum(part => part.area_bytes() + bytes_per_part)
+      + remainder.left.areas.sum(area => area.size)
   }
 }
 

@@ -1,10 +1,16 @@
 // What the checks find. One file can have tens of millions of findings, so they're all counted,
 // but only one page of them is kept.
+import ./remainders { Axis }
 
 // A row's place. Table 0 is the file that's being checked, and table n is the nth release.
 pub data Place { table: Size, at: Size }
 
-pub type Finding = small_count(at: Size) | small_difference(outer: Place, inner: Place)
+// A remainder may have 20,000 parts, so they're only worked out for one that's shown. They come
+// from the table `other` and then from the total's. For the file alone, both of those are 0.
+pub type Finding =
+  | small_count(at: Size)
+  | small_difference(outer: Place, inner: Place)
+  | small_remainder(total: Place, by: Axis, other: Size)
 
 pub type Findings {
   pub readonly skip: Size,

@@ -7,8 +7,9 @@ import server/scenarios {
   Reply, TestClient, anonymous, as_user, becomes_true, kill, power_loss, start, wait,
 }
 import server/two_worlds
+import ./remainders { Axis }
 import ./rows { Row }
-import ./samples { Sample, model_reveals, rows_of }
+import ./samples { Sample, family_of, model_left, model_remainder, model_reveals, rows_of }
 
 with scenarios
 
@@ -164,6 +165,32 @@ test "a page of very wide rows ends early, and the next one goes on from there" 
     first = rex.get("/reviews/{id}")
     expect first.int_at("findings.size") == 4 and first.int_at("next") == 4
     expect rex.get("/reviews/{id}?from=4").int_at("findings.size") == 2
+  })
+}
+
+test "a reviewer sees a remainder with its total, its parts and whom they leave" {
+  with_server(() => {
+    id = submit(researcher("ann"), "A,0,49,300\nA,50,94,200\nA,0,,503")
+    expect reviewer("rex").get("/reviews/{id}").json_at("findings").replace(id, "ID")
+      == `[{"kind":"small_remainder","people":3,"by":"age",`
+        + `"total":{"file":"ID","line":4,"areas":["A"],"age_from":0,"age_to":120,"count":503},`
+        + `"parts":[{"file":"ID","line":2,"areas":["A"],"age_from":0,"age_to":49,"count":300},`
+        + `{"file":"ID","line":3,"areas":["A"],"age_from":50,"age_to":94,"count":200}],`
+        + `"left":{"areas":["A"],"ages":[[95,120]]}}]`
+  })
+}
+
+test "a page of remainders with many parts ends early, and splits none of them" {
+  with_server(() => {
+    codes = List.filled_by(5_000, i => "{i.zero_pad(4)}")
+    totals = "{codes.join(";")},0,,250003\n".repeat(6)
+    id = submit(researcher("ann"), totals + codes.map(code => "{code},0,,50").join("\n"))
+    rex = reviewer("rex")
+    (first, rest) = (rex.get("/reviews/{id}"), rex.get("/reviews/{id}?from=4"))
+    expect first.int_at("findings.size") == 4 and first.int_at("next") == 4
+    expect first.int_at("findings.3.parts.size") == 5_000
+    expect rest.int_at("findings.size") == 2 and not rest.contains(`"next"`)
+    expect rest.int_at("findings.0.total.line") == 6
   })
 }
 
@@ -844,7 +871,7 @@ type Samples = List<Sample> where 1 <= it.size <= 3
 type Action = look(Slot) | approve(Slot) | explain(Slot) | reject(Slot) | set(LowThreshold) | crash
 type Actions = List<Action> where it.size <= 24
 
-// A finding is written as the file and the line of each of its rows.
+// A finding is written as the file and the line of each of its rows, and whom a remainder leaves.
 data Evidence { threshold: Int, findings: List<Text> }
 
 data ModelFile {
@@ -857,7 +884,7 @@ data ModelFile {
 
 data Model { files: List<ModelFile> = [], released: List<Slot> = [], threshold: Int = 10 }
 
-// Tries every pair of rows.
+// Tries every pair of rows, and every total.
 fn Model.evidence(self, id: Str, own: [Row]) -> Evidence {
   var placed = own.map(row => (Text(id), row)), findings = List<Text>()
   for slot in @released {
@@ -873,7 +900,35 @@ fn Model.evidence(self, id: Str, own: [Row]) -> Evidence {
     }
   }
 
+  findings += @remainders([id], [copy own])
+  for slot in @released {
+    ModelFile { id: earlier_id, rows: earlier, .. } = @files[slot]
+    findings += @remainders([earlier_id, id], [earlier, copy own])
+    findings += @remainders([id, earlier_id], [copy own, earlier])
+  }
+
   Evidence { threshold: @threshold, findings: findings.sorted() }
+}
+
+// The totals are the rows of the last of `tables`.
+fn Model.remainders(self, ids: List<Text>, tables: List<List<Row>>) -> List<Text> {
+  files = List.filled_by(tables.size, at => (at, tables[at]))
+  var findings = List<Text>()
+  for total in tables[tables.size - 1] {
+    for by in Axis.all {
+      parts = model_remainder(total, by, files, @threshold) else continue
+      people = total.count - parts.sum(part => part.1.count)
+      places = parts.map(((at, row)) => "{ids[at]}:{row.line}").join(" ")
+      left = model_left(total, by, parts)
+      rest =
+        json.object().put("areas", left.areas).put("ages", left.ages.map(run => [run.0, run.1]))
+      findings.push(
+        "{people} by {by}: {ids[ids.size - 1]}:{total.line} less {places} {rest.finish()}"
+      )
+    }
+  }
+
+  findings
 }
 
 fn Model.evidence_for(self, slot: Slot) -> Evidence {
@@ -895,16 +950,26 @@ fn Model.decide(edit self, slot: Slot, action: Action) -> Text {
 }
 
 fn evidence_shown(client: TestClient, id: Str) -> Evidence {
-  reply = client.get("/reviews/{id}")
-  findings = List.filled_by(reply.int_at("summary.findings"), at => {
-    if reply.text_at("findings.{at}.kind") == "small_count" {
-      place_at(reply, "findings.{at}.row")
-    } else {
-      "{place_at(reply, "findings.{at}.outer")} less {place_at(reply, "findings.{at}.inner")}"
-    }
-  })
-
+  reply = client.get("/reviews/{id}?limit=1000")
+  findings =
+    List.filled_by(reply.int_at("summary.findings"), at => finding_at(reply, "findings.{at}"))
   Evidence { threshold: reply.int_at("summary.threshold"), findings: findings.sorted() }
+}
+
+fn finding_at(reply: Reply, path: Str) -> Text {
+  match reply.text_at("{path}.kind") {
+    "small_count" => place_at(reply, "{path}.row")
+    "small_difference" => "{place_at(reply, "{path}.outer")} less {place_at(reply, "{path}.inner")}"
+    "small_remainder" => {
+      parts = List.filled_by(
+        reply.int_at("{path}.parts.size"),
+        at => place_at(reply, "{path}.parts.{at}"),
+      )
+      "{reply.int_at("{path}.people")} by {reply.text_at("{path}.by")}: "
+        + "{place_at(reply, "{path}.total")} less {parts.join(" ")} {reply.json_at("{path}.left")}"
+    }
+    else => panic("there's no such kind of finding")
+  }
 }
 
 fn place_at(reply: Reply, path: Str) -> Text {
@@ -915,8 +980,7 @@ fn error_of(reply: Reply) -> Text {
   if reply.status() == 204 { "" } else { reply.text_at("error") }
 }
 
-fn model_upload(client: TestClient, model: Model, samples: [Sample]) -> ModelFile {
-  own = rows_of(samples)
+fn model_upload(client: TestClient, model: Model, own: List<Row>) -> ModelFile {
   lines = own.map(row => "{row.areas.join(";")},{row.age_from},{row.age_to},{row.count}").join("\n")
   id = submit(client, lines)
   ModelFile { id, text: csv_of(lines), rows: own, seen: model.evidence(id, own) }
@@ -926,11 +990,26 @@ test "the server agrees with a model that tries every pair" (
   tables: [Samples; 4],
   actions: Actions,
 ) {
+  check_against_model(tables.map(samples => rows_of(samples)), actions)
+}
+
+type Family = List<Sample> where 3 <= it.size <= 6
+
+test "the server agrees with a model that tries every total" (
+  tables: [Family; 4],
+  by: Axis,
+  actions: Actions,
+) {
+  set_time_limit(120s)
+  check_against_model(tables.map(samples => family_of(samples, by)), actions)
+}
+
+fn check_against_model(tables: [List<Row>], actions: [Action]) {
   with_server(() => {
     (ann, rex, chair) = (researcher("ann"), reviewer("rex"), log_in("chair"))
     var model = Model { threshold: 4 }
     _ = set_threshold(chair, model.threshold)
-    for samples in tables { model.files.push(model_upload(ann, model, samples)) }
+    for own in tables { model.files.push(model_upload(ann, model, own)) }
     for action in actions {
       match action {
         :look(slot) => model.files[slot].seen = model.evidence_for(slot)

@@ -73,7 +73,7 @@ data ReviewView is Json {
 
 fn show(by: Reviewer, request: Request, id: Str, wanted: FindingsPage) -> ReviewView {
   review = database.read(request, state => state.review(by, id, wanted.from, wanted.limit))
-  (findings, next) = evidence.page_of(review)
+  (findings, next) = request.compute(() => evidence.page_of(review))
   summary = review.screening.summary()
   ReviewView { file: file_view(database.members(), id, review.file), summary, findings, next }
 }

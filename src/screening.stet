@@ -1,6 +1,8 @@
 // Checks one file: its own rows, and then those against each release in turn.
 import json { Json }
+import ./candidate_index { CandidateIndex, has_small_remainder }
 import ./findings { Finding, Findings, Place }
+import ./remainders { leaves_small_group }
 import ./row_index { RowIndex }
 import ./rows { Row, Threshold, inner_count, outer_count, is_revealing, is_small_group }
 
@@ -26,7 +28,16 @@ pub spec fn should_flag(finding: Finding, own: [Row], releases: [Table], thresho
       and row_in(own, releases, outer) is some(outer_row)
       and row_in(own, releases, inner) is some(inner_row)
       and is_revealing(outer_row, inner_row, threshold)
+    :small_remainder(total, by, other) => (total.table == 0 or other == 0)
+      and rows_in(own, releases, other) is some(other_rows)
+      and rows_in(own, releases, total.table) is some(total_rows)
+      and total_rows.get(total.at) is some(row)
+      and leaves_small_group(row, by, other_rows, total_rows, threshold)
   }
+}
+
+pub spec fn rows_in(own: [Row], releases: [Table], table: Size) -> [Row]? {
+  if table == 0 { own } else { (try releases.get(table - 1)).value }
 }
 
 pub spec fn row_in(own: [Row], releases: [Table], place: Place) -> Row? {
@@ -37,11 +48,27 @@ pub spec fn row_in(own: [Row], releases: [Table], place: Place) -> Row? {
   }
 }
 
-// How many small counts the file has, and how many revealing pairs it has a row in.
+// How many small counts the file has, and how many revealing pairs and remainders it has a row in.
 pub spec fn finding_count(own: [Row], releases: [Table], threshold: Int) -> Int {
   own.count(row => is_small_group(row.count, threshold))
     + own.sum(row => outer_count(own, row, threshold))
     + releases.sum(release => count_against(own, release.value, threshold))
+    + remainder_count(own, own, threshold)
+    + releases.sum(release => remainders_against(own, release.value, threshold))
+}
+
+spec fn remainders_against(own: [Row], release: [Row], threshold: Int) -> Int {
+  claim result >= 0
+
+  remainder_count(release, own, threshold) + remainder_count(own, release, threshold)
+}
+
+// How many small remainders the rows of `totals` have with `other`.
+spec fn remainder_count(other: [Row], totals: [Row], threshold: Int) -> Int {
+  claim result >= 0
+
+  totals.count(row => leaves_small_group(row, :age, other, totals, threshold))
+    + totals.count(row => leaves_small_group(row, :area, other, totals, threshold))
 }
 
 spec fn count_against(own: [Row], release: [Row], threshold: Int) -> Int {
@@ -74,6 +101,8 @@ pub fn Screening.new(
   }
 
   add_outer_rows(edit findings, RowIndex(rows.value), rows.value, 0, threshold)
+  candidates = CandidateIndex(rows.value)
+  add_remainders(edit findings, candidates, 0, candidates, 0, threshold)
   Screening { rows, threshold, releases: [], findings }
 }
 
@@ -84,11 +113,13 @@ pub fn Screening.catch_up(edit self, releases: [Table]) {
 
   if releases.size == @releases.size { return }
   index = RowIndex(@rows.value)
-  for at in @releases.size..releases.size { @add_release(index, releases[at]) }
+  rows = copy @rows
+  candidates = CandidateIndex(rows.value)
+  for at in @releases.size..releases.size { @add_release(index, candidates, releases[at]) }
 }
 
-fn Screening.add_release(edit self, index: RowIndex, release: Table) {
-  proved require index.rows == @rows.value
+fn Screening.add_release(edit self, index: RowIndex, candidates: CandidateIndex, release: Table) {
+  proved require index.rows == @rows.value and candidates.rows == @rows.value
   claim @releases == old @releases + [release]
     and @rows == old @rows
     and @threshold == old @threshold
@@ -96,6 +127,9 @@ fn Screening.add_release(edit self, index: RowIndex, release: Table) {
   @releases.push(release)
   add_outer_rows(edit @findings, index, release.value, @releases.size, @threshold)
   add_inner_rows(edit @findings, index, release.value, @releases.size, @threshold)
+  released = CandidateIndex(release.value)
+  add_remainders(edit @findings, candidates, 0, released, @releases.size, @threshold)
+  add_remainders(edit @findings, released, @releases.size, candidates, 0, @threshold)
 }
 
 pub data Summary { threshold: Int, findings: Int }
@@ -130,15 +164,39 @@ pub proof fn summary_stands_for_findings(seen: Screening, now: Screening) {
   pigeonhole(seen.findings.all, finding => finding, now.findings.all)
 }
 
+pub fn Screening.table(self, table: Size) -> [Row] {
+  claim rows_in(@rows.value, @releases, table) == result
+
+  if table == 0 { @rows.value } else { @releases[table - 1].value }
+}
+
 pub fn Screening.row(self, place: Place) -> Row {
   claim row_in(@rows.value, @releases, place) == result
 
-  if place.table == 0 { @rows.value[place.at] } else { @releases[place.table - 1].value[place.at] }
+  @table(place.table)[place.at]
 }
 
 // What the people in the census rely on, whatever the findings are: no row of the file counts a
-// small group, and nor does what's left of one row when another is taken from it.
+// small group, and nor does what's left of one row when another, or its parts, are taken from it.
 pub spec fn is_safe(own: [Row], releases: [Table], threshold: Int) -> Bool {
+  has_safe_pairs(own, releases, threshold) and has_safe_totals(own, releases, threshold)
+}
+
+spec fn has_safe_totals(own: [Row], releases: [Table], threshold: Int) -> Bool {
+  leave_no_small_group(own, own, threshold) and every release in releases {
+    leave_no_small_group(release.value, own, threshold)
+      and leave_no_small_group(own, release.value, threshold)
+  }
+}
+
+spec fn leave_no_small_group(other: [Row], totals: [Row], threshold: Int) -> Bool {
+  every row in totals {
+    not leaves_small_group(row, :age, other, totals, threshold)
+      and not leaves_small_group(row, :area, other, totals, threshold)
+  }
+}
+
+spec fn has_safe_pairs(own: [Row], releases: [Table], threshold: Int) -> Bool {
   every row in own {
     not is_small_group(row.count, threshold)
       and every other in own { not is_revealing(row, other, threshold) }
@@ -282,6 +340,26 @@ fn add_inner_rows(
       }
 
       findings.add(:small_difference(Place { table, at: other }, Place { table: 0, at: own }))
+    }
+  }
+}
+
+// Flags each small remainder whose total is one of `totals`, which are the rows of `table`.
+fn add_remainders(
+  edit findings: Findings,
+  totals: CandidateIndex,
+  table: Size,
+  others: CandidateIndex,
+  other_table: Size,
+  threshold: Threshold,
+) {
+  for at, row in totals.rows {
+    if has_small_remainder(row, :age, others, totals, threshold) {
+      findings.add(:small_remainder(Place { table, at }, :age, other_table))
+    }
+
+    if has_small_remainder(row, :area, others, totals, threshold) {
+      findings.add(:small_remainder(Place { table, at }, :area, other_table))
     }
   }
 }

@@ -1,5 +1,6 @@
 import ./count_table
-import ./samples { Sample, model_reveals, rows_of }
+import ./remainders { Axis }
+import ./samples { Sample, family_of, model_remainder, model_reveals, rows_of }
 
 fn table_of(lines: Str) -> Table {
   Frozen.of(count_table.parse("areas,age_from,age_to,count\n{lines}"))
@@ -36,7 +37,7 @@ test "two counts for the same people are flagged once, unless they agree" {
   expect findings_of(own, [], 10) == [pair((0, 3), (0, 2))]
 }
 
-// Tries every pair of rows, where `tables[0]` is the file.
+// Tries every pair of rows and every total, where `tables[0]` is the file.
 fn model_findings(tables: [Table], threshold: Int) -> List<Finding> {
   var found = List<Finding>(), placed = List<(Place, Row)>()
   for table, rows in tables {
@@ -48,6 +49,17 @@ fn model_findings(tables: [Table], threshold: Int) -> List<Finding> {
     for (inner, inner_row) in placed {
       if (outer.table == 0 or inner.table == 0) and model_reveals(outer_row, inner_row, threshold) {
         found.push(:small_difference(outer, inner))
+      }
+    }
+
+    for other in 0..tables.size {
+      if outer.table != 0 and other != 0 { continue }
+      var files: List<(Int, List<Row>)> = [(other, tables[other].value)]
+      if other != outer.table { files.push((outer.table, tables[outer.table].value)) }
+      for by in Axis.all {
+        if model_remainder(outer_row, by, files, threshold) is not none {
+          found.push(:small_remainder(outer, by, other))
+        }
       }
     }
   }
@@ -63,6 +75,15 @@ test "it flags what trying every pair does, and each only once" (
   tables = [Frozen.of(rows_of(own)), Frozen.of(rows_of(first)), Frozen.of(rows_of(second))]
   (found, expected) = (findings_of(tables[0], tables[1..], 5), model_findings(tables, 5))
   expect found.size == expected.size and expected.all(finding => found.has(finding))
+}
+
+test "it flags the remainders that trying every total does, and each only once" (
+  samples: [List<Sample>; 3],
+  family: Axis,
+) {
+  tables = samples.map(sample => Frozen.of(family_of(sample, family)))
+  (found, expected) = (findings_of(tables[0], tables[1..], 5), model_findings(tables, 5))
+  expect found.size == expected.size and Set.of(found) == Set.of(expected)
 }
 
 test "a page is part of the whole list, however the releases arrive" (
