@@ -109,11 +109,14 @@ pub fn State.review(self, by: Reviewer, id: Str, skip: Size = 0, limit: Size = 0
 
   // A waiting file's evidence is what `State.release` would judge it by now.
   claim if succeeds and result.file.decision is none {
-    result.screening.threshold == @threshold and result.screening.releases == @history()
+    result.screening.threshold == @threshold
+      and result.screening.checks == :with_remainders
+      and result.screening.releases == @history()
   }
 
   claim if succeeds and result.file.decision is some(decision) {
     result.screening.threshold == decision.threshold
+      and result.screening.checks == decision.checks
       and result.screening.releases == @history()[..min(decision.earlier_releases, @history().size)]
   }
 
@@ -127,7 +130,9 @@ pub fn State.review(self, by: Reviewer, id: Str, skip: Size = 0, limit: Size = 0
   releases = @releases.all().values()
   earlier = releases.first_items(file.decision?.earlier_releases else releases.size)
 
-  var screening = Screening(Frozen.of(rows), file.decision?.threshold else @threshold, skip, limit)
+  threshold = file.decision?.threshold else @threshold
+  checks = file.decision?.checks else :with_remainders
+  var screening = Screening(Frozen.of(rows), threshold, skip, limit, checks)
   screening.catch_up(earlier.map(release => release.rows))
   Review { id, file, screening, table_ids: [Text(id)] + earlier.map(release => release.file_id) }
 }

@@ -24,7 +24,12 @@ spec fn State.agrees_with(self, id: Text, file: File, decision: Decision) -> Boo
       @releases.row(earlier + 1) is some(release)
         and release.file_id == id
         and file.has_rows(release.rows)
-        and findings == finding_count(release.rows.value, @history()[..earlier], decision.threshold)
+        and findings == finding_count(
+          release.rows.value,
+          @history()[..earlier],
+          decision.threshold,
+          decision.checks,
+        )
         and (findings == 0 or decision.reason is not none)
     }
 }
@@ -43,18 +48,18 @@ spec fn State.is_read_as(self, id: Text, rows: Table) -> Bool {
   @files.row(id) is some(file) and file.has_rows(rows)
 }
 
-// A file that has left with no reason exposes no small group, by the threshold of its time: not by
-// itself, and not together with any file that left before it.
+// A file that has left with no reason exposes no small group, by the threshold and the checks of
+// its time: not by itself, and not together with any file that left before it.
 pub proof fn nothing_leaves_unexplained(state: State, id: Text, exit: Decision, rows: Table) {
   require state.is_sound(), state.exit_of(id) == exit, state.is_read_as(id, rows)
   require exit.reason is none
-  claim is_safe(rows.value, [], exit.threshold)
+  claim is_safe(rows.value, [], exit.threshold, exit.checks)
   claim every other_id: Text {
     every other_rows: Table {
       if state.exit_of(other_id) is some(other)
           and other.earlier_releases < exit.earlier_releases
           and state.is_read_as(other_id, other_rows) {
-        is_safe(rows.value, [other_rows], exit.threshold)
+        is_safe(rows.value, [other_rows], exit.threshold, exit.checks)
       }
     }
   }
@@ -65,6 +70,7 @@ pub proof fn nothing_leaves_unexplained(state: State, id: Text, exit: Decision, 
     release.rows.value,
     state.history()[..exit.earlier_releases],
     exit.threshold,
+    exit.checks,
   )
 }
 
@@ -153,6 +159,7 @@ spec fn is_next_state(before: State, after: State) -> Bool {
       } else if after.files.row(id)?.decision is some(decision) {
         decision.threshold == before.threshold
           and decision.earlier_releases == last
+          and decision.checks == :with_remainders
           and (decision.verdict is :released(0) or decision.reason is not none)
           and (decision.verdict is :refused or after.releases.row(last + 1)?.file_id == id)
       }

@@ -8,27 +8,38 @@ import ./rows { Row, Threshold, inner_count, outer_count, is_revealing, is_small
 
 pub type Table = Frozen<List<Row>>
 
+// A file that was decided before remainders were flagged is still shown as it was then.
+pub type Checks = without_remainders | with_remainders
+
 // `releases` are the ones that the file has been checked against so far.
 pub type Screening {
   pub readonly rows: Table,
   pub readonly threshold: Threshold,
+  pub readonly checks: Checks,
   pub readonly releases: List<Table>,
   pub readonly findings: Findings,
 }
   // Everything that the spec says to flag is flagged, and nothing else is.
   claim every finding: Finding {
-    @findings.all.has(finding) == should_flag(finding, @rows.value, @releases, @threshold)
+    @findings.all.has(finding) == should_flag(finding, @rows.value, @releases, @threshold, @checks)
   }
-  claim @findings.total == finding_count(@rows.value, @releases, @threshold)
+  claim @findings.total == finding_count(@rows.value, @releases, @threshold, @checks)
 
-pub spec fn should_flag(finding: Finding, own: [Row], releases: [Table], threshold: Int) -> Bool {
+pub spec fn should_flag(
+  finding: Finding,
+  own: [Row],
+  releases: [Table],
+  threshold: Int,
+  checks: Checks,
+) -> Bool {
   match finding {
     :small_count(at) => own.get(at) is some(row) and is_small_group(row.count, threshold)
     :small_difference(outer, inner) => (outer.table == 0 or inner.table == 0)
       and row_in(own, releases, outer) is some(outer_row)
       and row_in(own, releases, inner) is some(inner_row)
       and is_revealing(outer_row, inner_row, threshold)
-    :small_remainder(total, by, other) => (total.table == 0 or other == 0)
+    :small_remainder(total, by, other) => checks == :with_remainders
+      and (total.table == 0 or other == 0)
       and rows_in(own, releases, other) is some(other_rows)
       and rows_in(own, releases, total.table) is some(total_rows)
       and total_rows.get(total.at) is some(row)
@@ -49,11 +60,17 @@ pub spec fn row_in(own: [Row], releases: [Table], place: Place) -> Row? {
 }
 
 // How many small counts the file has, and how many revealing pairs and remainders it has a row in.
-pub spec fn finding_count(own: [Row], releases: [Table], threshold: Int) -> Int {
+pub spec fn finding_count(own: [Row], releases: [Table], threshold: Int, checks: Checks) -> Int {
   own.count(row => is_small_group(row.count, threshold))
     + own.sum(row => outer_count(own, row, threshold))
     + releases.sum(release => count_against(own, release.value, threshold))
-    + remainder_count(own, own, threshold)
+    + if checks == :with_remainders { all_remainders(own, releases, threshold) } else { 0 }
+}
+
+spec fn all_remainders(own: [Row], releases: [Table], threshold: Int) -> Int {
+  claim result >= 0
+
+  remainder_count(own, own, threshold)
     + releases.sum(release => remainders_against(own, release.value, threshold))
 }
 
@@ -84,8 +101,10 @@ pub fn Screening.new(
   threshold: Threshold,
   skip: Size = 0,
   limit: Size = 0,
+  checks: Checks = :with_remainders,
 ) -> Screening {
   claim result.rows == rows and result.threshold == threshold and result.releases.is_empty()
+  claim result.checks == checks
 
   var findings = Findings(skip, limit)
   for at, row in rows.value {
@@ -101,15 +120,19 @@ pub fn Screening.new(
   }
 
   add_outer_rows(edit findings, RowIndex(rows.value), rows.value, 0, threshold)
-  candidates = CandidateIndex(rows.value)
-  add_remainders(edit findings, candidates, 0, candidates, 0, threshold)
-  Screening { rows, threshold, releases: [], findings }
+  if checks == :with_remainders {
+    candidates = CandidateIndex(rows.value)
+    add_remainders(edit findings, candidates, 0, candidates, 0, threshold)
+  }
+
+  Screening { rows, threshold, checks, releases: [], findings }
 }
 
 // Checks the file against those of `releases` that it hasn't been checked against yet.
 pub fn Screening.catch_up(edit self, releases: [Table]) {
   require releases.starts_with(@releases)
   claim @releases == releases and @rows == old @rows and @threshold == old @threshold
+  claim @checks == old @checks
 
   if releases.size == @releases.size { return }
   index = RowIndex(@rows.value)
@@ -123,10 +146,12 @@ fn Screening.add_release(edit self, index: RowIndex, candidates: CandidateIndex,
   claim @releases == old @releases + [release]
     and @rows == old @rows
     and @threshold == old @threshold
+    and @checks == old @checks
 
   @releases.push(release)
   add_outer_rows(edit @findings, index, release.value, @releases.size, @threshold)
   add_inner_rows(edit @findings, index, release.value, @releases.size, @threshold)
+  if @checks == :without_remainders { return }
   released = CandidateIndex(release.value)
   add_remainders(edit @findings, candidates, 0, released, @releases.size, @threshold)
   add_remainders(edit @findings, released, @releases.size, candidates, 0, @threshold)
@@ -137,7 +162,7 @@ pub Summary is Json
 
 pub fn Screening.summary(self) -> Summary {
   claim result.threshold == @threshold
-    and result.findings == finding_count(@rows.value, @releases, @threshold)
+    and result.findings == finding_count(@rows.value, @releases, @threshold, @checks)
 
   Summary { threshold: @threshold, findings: @findings.total }
 }
@@ -146,6 +171,7 @@ pub fn Screening.summary(self) -> Summary {
 // its summary is still the one that was `seen`, so are its findings, and the rows that they name.
 pub proof fn summary_stands_for_findings(seen: Screening, now: Screening) {
   require now.rows == seen.rows and seen.releases.is_prefix_of(now.releases)
+  require now.checks == seen.checks
   require now.summary() == seen.summary()
   claim every finding: Finding {
     now.findings.all.has(finding) == seen.findings.all.has(finding)
@@ -178,8 +204,9 @@ pub fn Screening.row(self, place: Place) -> Row {
 
 // What the people in the census rely on, whatever the findings are: no row of the file counts a
 // small group, and nor does what's left of one row when another, or its parts, are taken from it.
-pub spec fn is_safe(own: [Row], releases: [Table], threshold: Int) -> Bool {
-  has_safe_pairs(own, releases, threshold) and has_safe_totals(own, releases, threshold)
+pub spec fn is_safe(own: [Row], releases: [Table], threshold: Int, checks: Checks) -> Bool {
+  has_safe_pairs(own, releases, threshold)
+    and if checks == :with_remainders { has_safe_totals(own, releases, threshold) }
 }
 
 spec fn has_safe_totals(own: [Row], releases: [Table], threshold: Int) -> Bool {
@@ -208,10 +235,12 @@ spec fn has_safe_pairs(own: [Row], releases: [Table], threshold: Int) -> Bool {
   }
 }
 
-pub proof fn no_findings_means_safe(own: [Row], releases: [Table], threshold: Int) {
-  claim if finding_count(own, releases, threshold) == 0 { is_safe(own, releases, threshold) }
+pub proof fn no_findings_means_safe(own: [Row], releases: [Table], threshold: Int, checks: Checks) {
+  claim if finding_count(own, releases, threshold, checks) == 0 {
+    is_safe(own, releases, threshold, checks)
+  }
 
-  if finding_count(own, releases, threshold) != 0 { return }
+  if finding_count(own, releases, threshold, checks) != 0 { return }
   prove every release in releases { count_against(own, release.value, threshold) == 0 }
   prove every release in releases {
     every other in release.value {
@@ -221,11 +250,11 @@ pub proof fn no_findings_means_safe(own: [Row], releases: [Table], threshold: In
 }
 
 pub fn Screening.is_flagged(self) -> Bool {
-  claim result == not is_safe(@rows.value, @releases, @threshold)
+  claim result == not is_safe(@rows.value, @releases, @threshold, @checks)
 
   // Any finding shows that the file is unsafe, and each way of being unsafe has a finding.
   prove if @findings.total > 0 {
-    should_flag(@findings.all[0], @rows.value, @releases, @threshold)
+    should_flag(@findings.all[0], @rows.value, @releases, @threshold, @checks)
   }
 
   // The ways are a small count, a pair in the file, and a pair with a row of a release.

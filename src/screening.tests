@@ -37,6 +37,13 @@ test "two counts for the same people are flagged once, unless they agree" {
   expect findings_of(own, [], 10) == [pair((0, 3), (0, 2))]
 }
 
+test "the earlier checks flag no remainder, and all else as before" {
+  own = table_of("A,0,49,300\nA,50,94,200\nA,0,,503\nA,0,49,301\nB,0,,2")
+  var screening = Screening(own, 10, limit: 100, checks: :without_remainders)
+  screening.catch_up([table_of("A,0,49,300\nA,50,94,200\nA,0,,503")])
+  expect screening.findings.page == [:small_count(4), pair((0, 3), (0, 0)), pair((0, 3), (1, 0))]
+}
+
 // Tries every pair of rows and every total, where `tables[0]` is the file.
 fn model_findings(tables: [Table], threshold: Int) -> List<Finding> {
   var found = List<Finding>(), placed = List<(Place, Row)>()

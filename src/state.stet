@@ -13,7 +13,7 @@ import ./paging { Paging }
 import ./roles { Researcher, Reviewer, Role }
 import ./rows { Threshold }
 import ./screening {
-  Screening, Summary, Table, finding_count, is_safe, no_findings_means_safe,
+  Checks, Screening, Summary, Table, finding_count, is_safe, no_findings_means_safe,
   summary_stands_for_findings,
 }
 
@@ -45,6 +45,7 @@ pub type Status = waiting | released | refused
 pub type Verdict = released(findings: Size) | refused
 
 // A decision records what the file was judged by, so that its evidence can be shown again later.
+// The default is for those that were saved before remainders were flagged.
 pub data Decision {
   verdict: Verdict,
   reviewer: Text,
@@ -52,6 +53,7 @@ pub data Decision {
   reason: Reason?,
   threshold: Threshold,
   earlier_releases: Size,
+  checks: Checks = :without_remainders,
 }
 
 // `text` is private, so that only access.stet can hand it out. It's frozen so that looking a file
@@ -182,6 +184,13 @@ pub State is saved_state.Stored {
       tx.keeps_rule("a decision records the threshold and the releases of its time", has_basis)
     proved require kept_has_basis
 
+    has_every_check = files.all_changes(before.files, (_, _, new_file) => {
+      new_file?.decision?.checks != :without_remainders
+    })
+
+    kept_has_every_check = tx.keeps_rule("a new decision is made by every check", has_every_check)
+    proved require kept_has_every_check
+
     is_listed = files.all_changes(before.files, (id, _, new_file) => {
       new_file?.status() != :released or releases.get(before.releases.size() + 1)?.file_id == id
     })
@@ -226,7 +235,8 @@ spec fn releases_are_judged(before: State, after: State) -> Bool {
         and file.decision?.verdict is :released(findings) {
       after.releases.row(before.releases.size() + 1) is some(release)
         and file.has_rows(release.rows)
-        and findings == finding_count(release.rows.value, before.history(), before.threshold)
+        and findings
+          == finding_count(release.rows.value, before.history(), before.threshold, :with_remainders)
     }
   }
 }
@@ -273,7 +283,7 @@ pub fn State.count_findings(self, upload: Upload) -> Size? {
       and file.decision is none
       and count_table.try_parse(file.text.value) is some(rows) {
     earlier = @history()[..min(upload.earlier_releases, @history().size)]
-    result == finding_count(rows, earlier, upload.threshold)
+    result == finding_count(rows, earlier, upload.threshold, :with_remainders)
   }
 
   file = @files.get(upload.file_id) else panic("a file is never removed")
@@ -313,7 +323,7 @@ pub fn State.refuse(edit self, tx: Tx, id: Str, reason: NewReason) {
 // `seen` is the evidence that the reviewer gave `reason` for.
 pub fn State.release(edit self, tx: Tx, review: Review, reason: NewReason?, seen: Summary?) {
   spec rows = review.screening.rows
-  spec is_flagged = not is_safe(rows.value, (old self).history(), old @threshold)
+  spec is_flagged = not is_safe(rows.value, (old self).history(), old @threshold, :with_remainders)
 
   // A flagged file leaves only with a reason, which is recorded with the summary it was given for.
   claim if succeeds {
@@ -334,7 +344,8 @@ pub fn State.release(edit self, tx: Tx, review: Review, reason: NewReason?, seen
       and recorded.threshold == old @threshold
       and recorded.earlier_releases == (old @releases).size()
       and recorded.verdict is :released(findings)
-      and findings == finding_count(rows.value, (old self).history(), old @threshold)
+      and findings
+        == finding_count(rows.value, (old self).history(), old @threshold, :with_remainders)
   }
 
   // Its rows count against every later file.
@@ -353,6 +364,7 @@ pub fn State.release(edit self, tx: Tx, review: Review, reason: NewReason?, seen
   file = @file_to_decide(tx, review.id)
   if file.text != review.file.text { panic("a file is never edited") }
   var screening = copy review.screening
+  if screening.checks != :with_remainders { panic("a waiting file gets every check") }
   if screening.threshold != @threshold { fail evidence_changed() }
   screening.catch_up(@released_tables())
 
@@ -402,6 +414,7 @@ fn State.decision(self, tx: Tx, verdict: Verdict, reason: Reason?) -> Decision {
     reason,
     threshold: @threshold,
     earlier_releases: @releases.size(),
+    checks: :with_remainders,
   }
 }
 

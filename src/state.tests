@@ -20,6 +20,7 @@ fn decision_by(reviewer: Str, verdict: Verdict, reason: Reason?) -> Decision {
     reason,
     threshold: 10,
     earlier_releases: 1,
+    checks: :with_remainders,
   }
 }
 
@@ -140,6 +141,12 @@ test "a decision records the threshold and the releases of its time" {
     Decision { ..right, threshold: each(9, 11) },
     Decision { ..right, earlier_releases: each(0, 2) },
   )
+  file = File { ..file_of("ann"), decision }
+  expect not is_allowed("rex", :reviewer, state => state.files.put("f", file))
+}
+
+test "a new decision is made by every check" {
+  decision = Decision { ..decision_by("rex", :refused, "No."), checks: :without_remainders }
   file = File { ..file_of("ann"), decision }
   expect not is_allowed("rex", :reviewer, state => state.files.put("f", file))
 }

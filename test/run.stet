@@ -3,27 +3,20 @@
 import exec
 import json { Json }
 import web
-import ./server { sign_in, start }
+import ./server { header, sign_in, start, upload }
 
-data Uploaded is Json { id: Text }
 data Summary is Json { threshold: Int, findings: Int }
 data Review is Json { summary: Summary }
 data Approval is Json { reason: Text, seen: Summary }
 
 const max_rows = 10_000
 const max_bytes = 1 << 20
-const header = "areas,age_from,age_to,count\n"
 
 fn admit(name: Str, role: Str) -> web.Client {
   ((client, id), (chair, _)) = (sign_in("/join", name), sign_in("/login", "chair"))
   body = json.object().put("role", role).finish()
   _ = chair.request("/members/{id}/role", web.Request { method: "PUT", body: :json(body) })
   client
-}
-
-fn upload(client: web.Client, text: Str) -> Text {
-  reply = client.post("/files", :bytes("text/csv", text.bytes))
-  json.decode<Uploaded>(reply.body).id
 }
 
 // Releases the file, which must have just this many findings.

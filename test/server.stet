@@ -1,4 +1,4 @@
-// How the scripts start the built server and sign in to it. Everyone has the same password.
+// How the scripts start the built server, sign in to it and upload. Everyone has the same password.
 import exec
 import json { Json }
 import settings
@@ -6,8 +6,10 @@ import web
 
 data Login is Json { name: Text, password: Text }
 data Joined is Json { id: Text, token: Text }
+data Uploaded is Json { id: Text }
 
 const password = "a long password"
+pub const header = "areas,age_from,age_to,count\n"
 
 // Starts the server with this CHAIR_NAME, if any, and waits until it says that it's ready.
 pub fn start(chair: Str?) -> exec.Child {
@@ -28,4 +30,9 @@ pub fn sign_in(path: Url, name: Str) -> (web.Client, Text) {
   joined = client.post_json<Joined>(path, json.encode(Login { name, password }))
   client.auth = web.bearer_from_secret(copy joined.token, url)
   (client, joined.id)
+}
+
+pub fn upload(client: web.Client, text: Str) -> Text {
+  reply = client.post("/files", :bytes("text/csv", text.bytes))
+  json.decode<Uploaded>(reply.body).id
 }

@@ -1,0 +1,83 @@
+// Opens before_remainders/, which the version at commit ffa5c85 wrote. Ann's files P, Q and R each
+// have a total of 503 with parts of 300 and 200, in the area of that name. P was released with no
+// reason, Q was refused and R is waiting. S1 and then S2 were released, with such a total in one
+// and its parts in the other. S2 also has a small count.
+import error
+import exec
+import io
+import json { Json }
+import web
+import ./server { header, sign_in, start, upload }
+
+data File is Json { id: Text, name: Text, findings_at_upload: Int? }
+data FileList is Json { files: List<File> }
+data Row is Json { file: Text }
+data Finding is Json { kind: Text, parts: List<Row> = [] }
+data Summary is Json { findings: Int }
+data Review is Json { file: File, summary: Summary, findings: List<Finding> }
+
+const old_data = embed "before_remainders/"
+
+fn id_of(ann: web.Client, name: Str) -> Text {
+  files = ann.get_json<FileList>("/files").files
+  files.first_where(file => file.name == name)?.id else panic("{name} is missing")
+}
+
+// The file must have just these kinds of finding.
+fn review(rex: web.Client, id: Str, kinds: List<Text>) -> Review {
+  shown = rex.get_json<Review>("/reviews/{id}")
+  if shown.findings.map(finding => finding.kind) != kinds or shown.summary.findings != kinds.size {
+    panic("{shown.file.name} has the findings {shown.findings}")
+  }
+
+  shown
+}
+
+fn check_decided(ann: web.Client, rex: web.Client) {
+  for name in ["P", "Q", "S1"] { _ = review(rex, id_of(ann, name), []) }
+  _ = review(rex, id_of(ann, "S2"), ["small_count"])
+  download = ann.get("/files/{id_of(ann, "P")}/download")
+  if download.body != "{header}P,0,49,300\nP,50,94,200\nP,0,,503\n".bytes { panic("P has changed") }
+}
+
+fn check_waiting(rex: web.Client, id: Str) {
+  if review(rex, id, ["small_remainder"]).file.findings_at_upload != 0 { panic("R was recounted") }
+  _ = rex.post("/reviews/{id}/release", :json("\{}")) catch error.Error {
+    source: :peer,
+    code: "409",
+    ..,
+  } {
+    return
+  }
+
+  panic("R left with no reason")
+}
+
+fn check_new_files(ann: web.Client, rex: web.Client) {
+  parts = review(rex, upload(ann, "{header}P,0,,503"), ["small_remainder"]).findings[0].parts
+  if parts.map(part => part.file) != [id_of(ann, "P"), id_of(ann, "P")] {
+    panic("the parts aren't P's")
+  }
+
+  _ = review(rex, upload(ann, "{header}Q,0,,503"), [])
+}
+
+fn main() {
+  io.make_folders("data")
+  for (name, bytes) in old_data { io.save("data/{name}", bytes) }
+
+  var server = start(none)
+  ((ann, _), (rex, _)) = (sign_in("/login", "ann"), sign_in("/login", "rex"))
+  waiting = id_of(ann, "R")
+  check_decided(ann, rex)
+  check_waiting(rex, waiting)
+  check_new_files(ann, rex)
+
+  // Old and new decisions each keep their own checks, through a restart.
+  _ = rex.post("/reviews/{waiting}/refuse", :json(`{"reason":"Too fine."}`))
+  _ = exec.stop(server, :kill, 0s)
+  server = start(none)
+  check_decided(ann, rex)
+  _ = review(rex, waiting, ["small_remainder"])
+  if exec.stop(server, :term, 10s) is not :exited(0) { panic("the server didn't stop cleanly") }
+}
