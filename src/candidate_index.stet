@@ -1,6 +1,8 @@
 // Finds a total's candidates in one table, without trying every row. It relies on one fact: a
 // candidate's first area is one of the total's, and by age it's the total's first.
-import ./remainders { Axis, Subtraction, has_candidate, leaves_small_group, put_in_order }
+import ./remainders {
+  Axis, Subtraction, has_fewer_areas_for_ages, leaves_small_group, put_in_order,
+}
 import ./rows { Row, Threshold }
 
 // Each list has positions in `rows`, in the order that candidates are gone through.
@@ -13,8 +15,8 @@ pub fn CandidateIndex.new(rows: [Row]) -> CandidateIndex {
   CandidateIndex { rows, by_first_area }
 }
 
-// The positions of the total's candidates, in order. By age there are other rows among them, which
-// a subtraction rules out faster than this could.
+// The positions of the total's candidates, in order, with some other rows among them. Comparing
+// areas is slow, so that's left for the few rows that overlap no part.
 fn CandidateIndex.shortlist(self, total: Row, by: Axis) -> List<Size> {
   if by == :age { return @by_first_area.get(total.areas[0]) else [] }
 
@@ -22,7 +24,7 @@ fn CandidateIndex.shortlist(self, total: Row, by: Axis) -> List<Size> {
   if total.areas.size == 1 { return found }
   for area in total.areas {
     listed = @by_first_area.get(area) else continue
-    found.append(listed.filter(at => has_candidate(total, by, @rows[at])))
+    found.append(listed.filter(at => has_fewer_areas_for_ages(total, @rows[at])))
   }
 
   put_in_order(edit found, @rows)

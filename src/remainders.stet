@@ -81,14 +81,19 @@ pub spec fn leaves_small_group(
 pub inline fn has_candidate(total: Row, by: Axis, row: Row) -> Bool {
   claim result == is_candidate(total, by, row)
 
-  has_same_ages = row.age_from == total.age_from and row.age_to == total.age_to
   row.count > 0 and match by {
     :age => total.age_from <= row.age_from
       and row.age_to <= total.age_to
-      and not has_same_ages
+      and (row.age_from != total.age_from or row.age_to != total.age_to)
       and row.areas == total.areas
-    :area => has_same_ages and row.areas.size < total.areas.size and total.has_areas_of(row)
+    :area => has_fewer_areas_for_ages(total, row) and total.has_areas_of(row)
   }
+}
+
+pub inline fn has_fewer_areas_for_ages(total: Row, row: Row) -> Bool {
+  row.age_from == total.age_from
+    and row.age_to == total.age_to
+    and row.areas.size < total.areas.size
 }
 
 // Tries every row.
