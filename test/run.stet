@@ -3,7 +3,7 @@
 import exec
 import json { Json }
 import web
-import ./server { header, sign_in, start, upload }
+import ./server { admit, header, sign_in, start, upload }
 
 data Summary is Json { threshold: Int, findings: Int }
 data Review is Json { summary: Summary }
@@ -11,13 +11,6 @@ data Approval is Json { reason: Text, seen: Summary }
 
 const max_rows = 10_000
 const max_bytes = 1 << 20
-
-fn admit(name: Str, role: Str) -> web.Client {
-  ((client, id), (chair, _)) = (sign_in("/join", name), sign_in("/login", "chair"))
-  body = json.object().put("role", role).finish()
-  _ = chair.request("/members/{id}/role", web.Request { method: "PUT", body: :json(body) })
-  client
-}
 
 // Releases the file, which must have just this many findings.
 fn release(client: web.Client, id: Str, findings: Int) {
@@ -45,6 +38,25 @@ fn most_flagged_table() -> Text {
 fn widest_table() -> Text {
   codes = List.filled_by(150_000, i => "W{i.to_radix(36, 4)}")
   header + "{codes.join(";")},0,15,105\n" + codes[..5_000].map(code => "{code},0,15,100\n").join("")
+}
+
+// A total of 9,000 areas comes 20 times, each with the same 9,000 parts.
+fn most_parts_table() -> Text {
+  codes = List.filled_by(9_000, i => "P{i.to_radix(36, 3)}")
+  totals = "{codes.join(";")},0,15,450003\n".repeat(20)
+  header + totals + codes.map(code => "{code},0,15,50\n").join("")
+}
+
+// Every age range of one area. Each that's over a year long has 3 people more than its two parts.
+fn every_range_table() -> Text {
+  var text: Text = header
+  for from in 0..=120 {
+    for to in from..=120 {
+      text += "R,{from},{to},{(to - from + 1) * 100 + 3 * (to - from)}\n"
+    }
+  }
+
+  text
 }
 
 // The quickest of three tries, since a busy machine can hold up any one of them.
@@ -84,6 +96,9 @@ fn main() {
 
   release(rex, upload(ann, most_flagged_table()), findings: 45_000_000)
   release(rex, upload(ann, widest_table()), findings: 5_000)
+  release(rex, upload(ann, most_parts_table()), findings: 20)
+  release(rex, upload(ann, every_range_table()), findings: 7_260)
+  release(rex, upload(ann, every_range_table()), findings: 3 * 7_260)
   check_upload_time(ann, admit("bo", "researcher"), rex)
 
   if exec.stop(server, :term, 10s) is not :exited(0) { panic("the server didn't stop cleanly") }

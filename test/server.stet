@@ -32,6 +32,13 @@ pub fn sign_in(path: Url, name: Str) -> (web.Client, Text) {
   (client, joined.id)
 }
 
+pub fn admit(name: Str, role: Str) -> web.Client {
+  ((client, id), (chair, _)) = (sign_in("/join", name), sign_in("/login", "chair"))
+  body = json.object().put("role", role).finish()
+  _ = chair.request("/members/{id}/role", web.Request { method: "PUT", body: :json(body) })
+  client
+}
+
 pub fn upload(client: web.Client, text: Str) -> Text {
   reply = client.post("/files", :bytes("text/csv", text.bytes))
   json.decode<Uploaded>(reply.body).id

@@ -1,0 +1,46 @@
+// A table of wards by age band is released 100 times, and then comes with one total changed.
+import exec
+import json { Json }
+import ./server { admit, header, start, upload }
+
+data Finding is Json { kind: Text, people: Int }
+data Summary is Json { findings: Int }
+data Review is Json { summary: Summary, findings: List<Finding> }
+
+// The 18 bands have `in_each` people, and are followed by their total.
+fn by_band(areas: Str, in_each: Int, total: Int) -> Text {
+  bands = List.filled_by(17, i => "{areas},{5 * i},{5 * i + 4},{in_each}\n").join("")
+  "{bands}{areas},85,,{in_each}\n{areas},0,,{total}\n"
+}
+
+fn ward_table(first_total: Int) -> Text {
+  wards = List.filled_by(200, i => "E05{i.zero_pad(6)}")
+  rows = List.filled_by(200, i => by_band(wards[i], 50, if i == 0 { first_total } else { 900 }))
+  header + rows.join("") + by_band(wards.join(";"), 10_000, 180_000)
+}
+
+fn main() {
+  server = start("chair")
+  (ann, rex) = (admit("ann", "researcher"), admit("rex", "reviewer"))
+  safe = ward_table(900)
+  for _ in 0..100 {
+    _ = rex.post("/reviews/{upload(ann, safe)}/release", :json("\{}"))
+  }
+
+  id = upload(ann, ward_table(903))
+  started = Clock.monotonic()
+  summary = rex.get_json<Review>("/reviews/{id}").summary
+  took = Clock.monotonic() - started
+  if took > 10s { panic("the first page took {took}") }
+
+  found = rex.get_json<Review>("/reviews/{id}?limit=1000").findings
+  counts = ["small_difference", "small_remainder"].map(kind => {
+    found.count(finding => finding.kind == kind and finding.people == 3)
+  })
+
+  if summary.findings != 201 or counts != [100, 101] {
+    panic("there are {summary.findings} findings, of which {counts} are right")
+  }
+
+  if exec.stop(server, :term, 10s) is not :exited(0) { panic("the server didn't stop cleanly") }
+}
