@@ -1,9 +1,9 @@
 // The findings, as a reviewer is shown them.
 import json { Json }
 import ./findings { Finding, Place }
-import ./remainders { Axis, Left, Remainder, remainder_of }
+import ./remainders { Axis, Left, Remainder, is_left_by, parts_from, parts_of, remainder_of }
 import ./rows { Row }
-import ./screening { row_in }
+import ./screening { row_in, rows_in }
 import ./state { Review }
 
 // A row can have a whole file's worth of areas, so a page also ends once it shows this much of
@@ -43,13 +43,77 @@ spec fn shows(view: FindingView, review: Review, finding: Finding) -> Bool {
     )
       and shows_row(pair.inner, review, inner)
       and pair.people == pair.outer.count - pair.inner.count
+    (:small_remainder(remainder), :small_remainder(total, by, other)) =>
+      shows_remainder(remainder, review, total, by, other)
     else => false
   }
 }
 
+spec fn shows_remainder(
+  view: SmallRemainder,
+  review: Review,
+  place: Place,
+  by: Axis,
+  other: Size,
+) -> Bool {
+  others = rows_in(review.screening.rows.value, review.screening.releases, other) else return false
+  own = rows_in(review.screening.rows.value, review.screening.releases, place.table)
+    else return false
+  total = own.get(place.at) else return false
+  parts = parts_of(total, by, others, own)
+  from_other = parts_from(total, by, others, []).size
+  view.by == by
+    and is_view_of(view.total, review, place.table, total)
+    and view.parts.size == parts.size
+    and every i, part in view.parts {
+      is_view_of(part, review, if i < from_other { other } else { place.table }, parts[i])
+    }
+    and view.people == total.count - parts.sum(row => row.count)
+    and is_left_by(view.left, total, by, parts)
+}
+
+// Whatever the rule is for choosing parts, a reviewer can redo the subtraction from what's shown.
+spec fn is_real(view: SmallRemainder, threshold: Int) -> Bool {
+  view.people == view.total.count - view.parts.sum(part => part.count)
+    and 0 < view.people < threshold
+    and view.parts.size >= 2
+    and every part in view.parts { is_inside(part, view.total) }
+    and every j in 0..view.parts.size {
+      every i in 0..j { not share_people(view.parts[i], view.parts[j]) }
+    }
+}
+
+spec fn is_inside(part: RowView, total: RowView) -> Bool {
+  total.age_from <= part.age_from
+    and part.age_to <= total.age_to
+    and every area in part.areas { total.areas.has(area) }
+}
+
+spec fn share_people(one: RowView, other: RowView) -> Bool {
+  one.age_from <= other.age_to
+    and other.age_from <= one.age_to
+    and any area in other.areas { one.areas.has(area) }
+}
+
+proof fn remainder_is_real(
+  view: SmallRemainder,
+  review: Review,
+  place: Place,
+  by: Axis,
+  other: Size,
+) {
+  require shows_remainder(view, review, place, by, other)
+  require review.screening.findings.all.has(:small_remainder(place, by, other))
+  claim is_real(view, review.screening.threshold)
+}
+
 spec fn shows_row(view: RowView, review: Review, place: Place) -> Bool {
-  review.table_ids.get(place.table) == view.file
-    and row_in(review.screening.rows.value, review.screening.releases, place) is some(row)
+  row_in(review.screening.rows.value, review.screening.releases, place) is some(row)
+    and is_view_of(view, review, place.table, row)
+}
+
+spec fn is_view_of(view: RowView, review: Review, table: Int, row: Row) -> Bool {
+  review.table_ids.get(table) == view.file
     and view.line == row.line
     and view.areas == row.areas
     and view.age_from == row.age_from
@@ -68,6 +132,11 @@ pub fn page_of(review: Review) -> (List<FindingView>, Int?) {
   claim if result.1 is some(start) { start == from + result.0.size }
   claim if from < all.size and review.screening.findings.limit > 0 { result.0.size > 0 }
 
+  // Every remainder that's shown is real.
+  claim every view in result.0 {
+    if view is :small_remainder(remainder) { is_real(remainder, review.screening.threshold) }
+  }
+
   found = review.screening.findings
   var views = List<FindingView>(), shown_bytes = 0
   for done, finding in found.page {
@@ -84,7 +153,9 @@ pub fn page_of(review: Review) -> (List<FindingView>, Int?) {
 }
 
 fn finding_view(review: Review, finding: Finding) -> FindingView {
+  proved require review.screening.findings.all.has(finding)
   claim shows(result, review, finding)
+  claim if result is :small_remainder(remainder) { is_real(remainder, review.screening.threshold) }
 
   match finding {
     :small_count(at) => {
@@ -95,11 +166,17 @@ fn finding_view(review: Review, finding: Finding) -> FindingView {
       (outer, inner) = (row_view(review, outer_place), row_view(review, inner_place))
       :small_difference(SmallDifference { people: outer.count - inner.count, outer, inner })
     }
-    :small_remainder(total, by, other) => :small_remainder(remainder_view(review, total, by, other))
+    :small_remainder(total, by, other) => {
+      remainder = remainder_view(review, total, by, other)
+      proof remainder_is_real(remainder, review, total, by, other)
+      :small_remainder(remainder)
+    }
   }
 }
 
 fn remainder_view(review: Review, place: Place, by: Axis, other: Size) -> SmallRemainder {
+  claim shows_remainder(result, review, place, by, other)
+
   screening = review.screening
   Remainder { other_parts, own_parts, left } =
     remainder_of(screening.row(place), by, screening.table(other), screening.table(place.table))
@@ -110,6 +187,8 @@ fn remainder_view(review: Review, place: Place, by: Axis, other: Size) -> SmallR
 }
 
 fn row_view(review: Review, place: Place) -> RowView {
+  claim shows_row(result, review, place)
+
   Row { line, areas, age_from, age_to, count } = review.screening.row(place)
   RowView { file: review.table_ids[place.table], line, areas, age_from, age_to, count }
 }

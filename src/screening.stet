@@ -83,6 +83,7 @@ spec fn remainders_against(own: [Row], release: [Row], threshold: Int) -> Int {
 // How many small remainders the rows of `totals` have with `other`.
 spec fn remainder_count(other: [Row], totals: [Row], threshold: Int) -> Int {
   claim result >= 0
+  claim if result == 0 { leave_no_small_group(other, totals, threshold) }
 
   totals.count(row => leaves_small_group(row, :age, other, totals, threshold))
     + totals.count(row => leaves_small_group(row, :area, other, totals, threshold))
@@ -241,6 +242,21 @@ pub proof fn no_findings_means_safe(own: [Row], releases: [Table], threshold: In
   }
 
   if finding_count(own, releases, threshold, checks) != 0 { return }
+  no_pairs_means_safe(own, releases, threshold)
+  if checks == :with_remainders { no_remainders_means_safe(own, releases, threshold) }
+}
+
+proof fn no_remainders_means_safe(own: [Row], releases: [Table], threshold: Int) {
+  require all_remainders(own, releases, threshold) == 0
+  claim has_safe_totals(own, releases, threshold)
+
+  prove every release in releases { remainders_against(own, release.value, threshold) == 0 }
+}
+
+proof fn no_pairs_means_safe(own: [Row], releases: [Table], threshold: Int) {
+  require finding_count(own, releases, threshold, :without_remainders) == 0
+  claim has_safe_pairs(own, releases, threshold)
+
   prove every release in releases { count_against(own, release.value, threshold) == 0 }
   prove every release in releases {
     every other in release.value {
@@ -252,35 +268,12 @@ pub proof fn no_findings_means_safe(own: [Row], releases: [Table], threshold: In
 pub fn Screening.is_flagged(self) -> Bool {
   claim result == not is_safe(@rows.value, @releases, @threshold, @checks)
 
-  // Any finding shows that the file is unsafe, and each way of being unsafe has a finding.
+  // Any finding shows that the file is unsafe.
   prove if @findings.total > 0 {
     should_flag(@findings.all[0], @rows.value, @releases, @threshold, @checks)
   }
 
-  // The ways are a small count, a pair in the file, and a pair with a row of a release.
-  prove every i in 0..@rows.value.size {
-    if is_small_group(@rows.value[i].count, @threshold) { @findings.all.has(:small_count(i)) }
-  }
-
-  prove every i in 0..@rows.value.size {
-    every j in 0..@rows.value.size {
-      if is_revealing(@rows.value[i], @rows.value[j], @threshold) {
-        has_pair(@findings.all, 0, i, 0, j)
-      }
-    }
-  }
-
-  prove every i in 0..@rows.value.size {
-    every n in 0..@releases.size {
-      every j in 0..@releases[n].value.size {
-        (not is_revealing(@rows.value[i], @releases[n].value[j], @threshold)
-            or has_pair(@findings.all, 0, i, n + 1, j))
-          and (not is_revealing(@releases[n].value[j], @rows.value[i], @threshold)
-            or has_pair(@findings.all, n + 1, j, 0, i))
-      }
-    }
-  }
-
+  proof no_findings_means_safe(@rows.value, @releases, @threshold, @checks)
   @findings.total > 0
 }
 
@@ -382,7 +375,34 @@ fn add_remainders(
   other_table: Size,
   threshold: Threshold,
 ) {
+  proved require has_no_remainder(findings.all, table, other_table)
+  claim every finding: Finding {
+    findings.all.has(finding)
+      == ((old findings).all.has(finding)
+        or is_remainder(
+          finding, table, totals.rows, other_table, others.rows, threshold, totals.rows.size,
+        ))
+  }
+
+  claim findings.total
+    == (old findings).total + remainder_count(others.rows, totals.rows, threshold)
+
   for at, row in totals.rows {
+    invariant every finding: Finding {
+      findings.all.has(finding)
+        == ((old findings).all.has(finding)
+          or is_remainder(finding, table, totals.rows, other_table, others.rows, threshold, at))
+    }
+
+    invariant findings.total
+      == (old findings).total
+        + totals.rows[..at].count(
+          total => leaves_small_group(total, :age, others.rows, totals.rows, threshold)
+        )
+        + totals.rows[..at].count(
+          total => leaves_small_group(total, :area, others.rows, totals.rows, threshold)
+        )
+
     if has_small_remainder(row, :age, others, totals, threshold) {
       findings.add(:small_remainder(Place { table, at }, :age, other_table))
     }
@@ -390,6 +410,30 @@ fn add_remainders(
     if has_small_remainder(row, :area, others, totals, threshold) {
       findings.add(:small_remainder(Place { table, at }, :area, other_table))
     }
+  }
+}
+
+// Whether it's a small remainder of one of the first `checked` totals.
+spec fn is_remainder(
+  finding: Finding,
+  table: Int,
+  totals: [Row],
+  other_table: Int,
+  others: [Row],
+  threshold: Int,
+  checked: Int,
+) -> Bool {
+  finding is :small_remainder(total, by, other)
+    and total.table == table
+    and other == other_table
+    and total.at < checked
+    and totals.get(total.at) is some(row)
+    and leaves_small_group(row, by, others, totals, threshold)
+}
+
+spec fn has_no_remainder(all: [Finding], table: Int, other_table: Int) -> Bool {
+  every finding in all {
+    if finding is :small_remainder(total, _, other) { total.table != table or other != other_table }
   }
 }
 
@@ -415,19 +459,4 @@ spec fn has_no_pair(all: [Finding], outer_table: Int, inner_table: Int) -> Bool 
       outer.table != outer_table or inner.table != inner_table
     }
   }
-}
-
-spec fn has_pair(
-  all: [Finding],
-  outer_table: Size,
-  outer: Size,
-  inner_table: Size,
-  inner: Size,
-) -> Bool {
-  all.has(
-    :small_difference(
-      Place { table: outer_table, at: outer },
-      Place { table: inner_table, at: inner },
-    )
-  )
 }
