@@ -1,5 +1,7 @@
 // What's left of one total when its parts are taken from it. They come from another file, `other`,
 // and then from the total's `own`. To check a file alone, pass it as both.
+part remainder_lemmas
+
 import ./rows { Row, Threshold, is_nested, is_small_group, oldest_age }
 
 // The two ways in which a total is checked.
