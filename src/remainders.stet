@@ -136,8 +136,6 @@ pub proof fn shortlist_has_candidates(positions: [Size], total: Row, by: Axis, r
   require is_shortlist(positions, total, by, rows)
   claim candidates_among(positions, total, by, rows) == candidates_of(total, by, rows)
 
-  prove is_in_order(candidates_among(positions, total, by, rows), rows)
-
   same_members_sorted(
     candidates_among(positions, total, by, rows),
     candidates_of(total, by, rows),
@@ -227,7 +225,6 @@ pub fn Subtraction.take_parts(edit self, rows: [Row], shortlist: [Size]) -> List
   proof shortlist_has_candidates(shortlist, @total, @by, rows)
   var taken = List<Size>()
   for done, at in shortlist {
-    invariant @total == old @total and @by == old @by
     invariant @parts
       == with_taken(earlier, @by, rows, candidates_among(shortlist[..done], @total, @by, rows))
     invariant are_rows_at(@parts[earlier.size..], rows, taken)
@@ -253,14 +250,6 @@ inline fn Subtraction.has_room_for(self, row: Row) -> Bool {
   prove if @by == :age {
     (row.age_to < @free_end[row.age_from])
       == are_ages_left(@total, @parts, row.age_from, row.age_to)
-  }
-
-  prove if @by == :area {
-    every area in row.areas {
-      if @areas.has(area) {
-        any part in @parts { overlaps(:area, part, row) }
-      }
-    }
   }
 
   match @by {
@@ -349,8 +338,7 @@ fn Subtraction.ages_left(self) -> List<(Int, Int)> {
 
   var runs = List<(Int, Int)>(), age: Int = @total.age_from
   while age <= @total.age_to {
-    invariant age >= @total.age_from
-    invariant are_longest_runs(runs) and every run in runs { run.1 + 1 < age }
+    // The runs so far have just the younger ages that are left.
     invariant every younger: Int {
       is_in_run(runs, younger)
         == (younger < age and are_ages_left(@total, @parts, younger, younger))
@@ -358,9 +346,6 @@ fn Subtraction.ages_left(self) -> List<(Int, Int)> {
 
     end = Int(@free_end[age])
     prove every older in age..end { are_ages_left(@total, @parts, age, older) }
-    prove not are_ages_left(@total, @parts, age, max(age, end))
-    prove if age < end { are_ages_left(@total, @parts, age, end - 1) }
-    prove not are_ages_left(@total, @parts, max(age, end), max(age, end))
     if age < end { runs.push((age, end - 1)) }
     age = max(age, end) + 1
   }

@@ -249,8 +249,6 @@ pub proof fn no_findings_means_safe(own: [Row], releases: [Table], threshold: In
 proof fn no_remainders_means_safe(own: [Row], releases: [Table], threshold: Int) {
   require all_remainders(own, releases, threshold) == 0
   claim has_safe_totals(own, releases, threshold)
-
-  prove every release in releases { remainders_against(own, release.value, threshold) == 0 }
 }
 
 proof fn no_pairs_means_safe(own: [Row], releases: [Table], threshold: Int) {
