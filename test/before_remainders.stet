@@ -2,7 +2,6 @@
 // have a total of 503 with parts of 300 and 200, in the area of that name. P was released with no
 // reason, Q was refused and R is waiting. S1 and then S2 were released, with such a total in one
 // and its parts in the other. S2 also has a small count.
-import error
 import exec
 import io
 import json { Json }
@@ -42,15 +41,11 @@ fn check_decided(ann: web.Client, rex: web.Client) {
 
 fn check_waiting(rex: web.Client, id: Str) {
   if review(rex, id, ["small_remainder"]).file.findings_at_upload != 0 { panic("R was recounted") }
-  _ = rex.post("/reviews/{id}/release", :json("\{}")) catch error.Error {
-    source: :peer,
-    code: "409",
-    ..,
-  } {
-    return
+  sent = rex.send("/reviews/{id}/release", web.Request { method: "POST", body: :json("\{}") })
+  :response(reply) = sent else panic("the release got no reply")
+  if reply.status != 409 or not reply.body.contains("reason_required") {
+    panic("R didn't need a reason")
   }
-
-  panic("R left with no reason")
 }
 
 fn check_new_files(ann: web.Client, rex: web.Client) {
