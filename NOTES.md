@@ -1,7 +1,11 @@
 # Notes
 
 ## Open questions about the spec
-None.
+- **May a researcher be told that someone else sent the same table?** The ticket for `same_as` has
+  it name the latest earlier upload, whoever sent it. That would break rule 7: a researcher would
+  learn the id, name and status of another's file, and could find a small count in it by uploading
+  guesses. So the rule is kept. Under `/files`, `same_as` names the caller's own latest earlier copy,
+  whatever their role. Under `/reviews` it names anyone's, as the ticket asks.
 
 ## Rules that must always hold
 1. No file leaves until a reviewer has released it, and nobody reviews their own file.
@@ -26,6 +30,9 @@ None.
     `people` is the total's count less their sum.
 14. A decided file's evidence stays as it stood then. One that was decided before remainders were
     checked shows none, though its rows count in later files' checks if it was released.
+15. `same_as` only ever names an earlier upload with exactly the same bytes, and gives its true status.
+16. A copy needs its own review. What was decided about the earlier file never releases it, refuses it
+    or spares it a reason.
 
 ## Other rules
 - Anyone can join, but is an applicant until the chair gives them a role. Making someone an applicant
@@ -51,6 +58,9 @@ None.
   extra column is refused.
 - A file's name is 1 to 100 letters, digits, `.`, `-` or `_`, and is `table.csv` if none is given.
 - A researcher may have 100 files waiting, and can't withdraw one.
+- An upload that repeats an `idempotency-key` isn't a copy. It gets the first reply again, in which
+  the statuses of the file and of its `same_as` are as they were then.
+- A reviewer's `same_as` may name a file of their own, though they can't review that one.
 - A file's findings are counted just after its upload, and until then it has no `findings_at_upload`.
   It never gets one if it's decided first, or if three tries each pass 60 s or meet a restart.
   A count from before remainders were checked is kept, so it may be lower than the file's summary.
