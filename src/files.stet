@@ -9,7 +9,7 @@ import server/verbs { Verbs }
 import ./count_table
 import ./paging { Paging }
 import ./roles { Researcher }
-import ./state { database, File, FileName, State, Status }
+import ./state { database, File, FileName, SameAs, State, Status }
 import ./upload_check
 
 const max_file_bytes = 1 << 20
@@ -30,9 +30,10 @@ data FileView is Json {
   status: Status,
   decided_at: Moment?,
   reason: Text?,
+  same_as: SameAs?,
 }
 
-fn file_view(id: Str, file: File) -> FileView {
+fn file_view(id: Str, file: File, same_as: SameAs?) -> FileView {
   FileView {
     id,
     name: file.name,
@@ -40,6 +41,7 @@ fn file_view(id: Str, file: File) -> FileView {
     status: file.status(),
     decided_at: file.decision?.decided_at,
     reason: file.decision?.reason,
+    same_as,
   }
 }
 
@@ -52,15 +54,18 @@ fn upload(by: Researcher, request: Request, named: Named, body: http.Body) -> Re
   database.write(request, by.caller, (state, tx) => {
     added = state.add_file(edit tx, named.name, Frozen.of(text))
     upload_check.schedule(edit tx, added)
-    Created(file_view(added.file_id, state.own_file(by, added.file_id))).respond()
+    Created(show_reply(state, by, added.file_id)).respond()
   })
 }
 
 data FileList is Json { files: List<FileView>, next: Text? }
 
 fn list(by: Researcher, request: Request, paging: Paging) -> FileList {
-  page = database.read(request, state => state.own_files(by, paging))
-  FileList { files: page.items.map(((id, file)) => file_view(id, file)), next: page.next }
+  database.read(request, state => {
+    page = state.own_files(by, paging)
+    files = page.items.map(((id, file)) => file_view(id, file, state.own_same_as(by, id)))
+    FileList { files, next: page.next }
+  })
 }
 
 // privacy.stet has a proof about these two replies, so keep their logic out of the handlers.
@@ -68,7 +73,7 @@ fn show(by: Researcher, id: Str) -> FileView { show_reply(database.state(), by, 
 fn download(by: Researcher, id: Str) -> Response { download_reply(database.state(), by, id) }
 
 fn show_reply(state: State, by: Researcher, id: Str) -> FileView {
-  file_view(id, state.own_file(by, id))
+  file_view(id, state.own_file(by, id), state.own_same_as(by, id))
 }
 
 fn download_reply(state: State, by: Researcher, id: Str) -> Response {

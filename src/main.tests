@@ -88,7 +88,8 @@ test "a file is saved once for each idempotency key" {
     ann = researcher("ann").with_header("idempotency-key", "k")
     first = upload(ann, "A,0,15,40")
     expect first.status() == 201 and first.text_at("name") == "table.csv"
-    expect upload(ann, "A,0,15,40").text_at("id") == first.text_at("id")
+    again = upload(ann, "A,0,15,40")
+    expect again.text_at("id") == first.text_at("id") and not again.contains("same_as")
   })
 }
 
@@ -459,16 +460,7 @@ test "when a total and its parts are released at once, only one file leaves" {
 }
 
 test "no researcher can tell whether a waiting file has a remainder" {
-  two_worlds.run(with_server, worlds => {
-    (ann, bo) = (researcher("ann"), researcher("bo"))
-    uploaded = worlds.secretly_either(
-      owner: reviewer("rex"),
-      outsiders: [ann, bo, anonymous()],
-      () => upload(ann, "A,0,49,300\nA,50,94,200\nA,0,,503"),
-      () => upload(ann, "A,0,49,300\nA,50,94,200\nA,0,,523"),
-    )
-    for outsider in [ann, bo, anonymous()] { _ = release(outsider, uploaded.text_at("id")) }
-  })
+  check_flag_is_hidden("A,0,49,300\nA,50,94,200\nA,0,,503", "A,0,49,300\nA,50,94,200\nA,0,,523")
 }
 
 // ## Taking a file out
@@ -542,6 +534,72 @@ test "a researcher may have 100 files waiting" {
     expect upload(researcher("bo"), "A,0,,70").status() == 201
     expect refuse(reviewer("rex"), ids[0]).status() == 204
     expect upload(ann, "A,0,,70").status() == 201
+  })
+}
+
+// ## Copies
+
+fn upload_as(client: TestClient, name: Str, text: Str) -> Reply {
+  reply = client.post("/files?name={name}", text, :text)
+  expect reply.status() == 201
+  reply
+}
+
+fn hint(id: Str, name: Str, status: Str) -> Text {
+  json.object().put("id", id).put("name", name).put("status", status).finish()
+}
+
+// A file's `same_as`, or "" if that's left out.
+fn hint_in(file: Str) -> Text {
+  if file.contains(`"same_as"`) { json.parse(file).at("same_as").json() } else { "" }
+}
+
+fn hint_in_list(list: Reply, id: Str) -> Text {
+  for at in 0..list.int_at("files.size") {
+    if list.text_at("files.{at}.id") == id { return hint_in(list.json_at("files.{at}")) }
+  }
+
+  panic("the file isn't listed")
+}
+
+// What the file's owner is told, which has to be the same in their list.
+fn own_hint(owner: TestClient, id: Str) -> Text {
+  shown = hint_in(owner.get("/files/{id}").body)
+  expect hint_in_list(owner.get("/files"), id) == shown
+  shown
+}
+
+test "a researcher is told of their own latest copy, and never of someone else's" {
+  with_server(() => {
+    (ann, bo) = (researcher("ann"), admit("bo", each(Role.researcher, Role.reviewer)).0)
+    text = csv_of("A,0,15,3")
+    first = upload_as(ann, "first.csv", text).text_at("id")
+    guess = upload_as(bo, "guess.csv", text)
+    expect hint_in(guess.body) == "" and own_hint(bo, guess.text_at("id")) == ""
+
+    again = upload_as(ann, "again.csv", text)
+    expect hint_in(again.body) == hint(first, "first.csv", "waiting")
+    expect refuse(reviewer("rex"), first).status() == 204
+    expect own_hint(ann, again.text_at("id")) == hint(first, "first.csv", "refused")
+    expect own_hint(ann, first) == ""
+  })
+}
+
+test "no researcher can find what's in someone else's file by uploading a guess" {
+  set_time_limit(120s)
+  fate = each(Fate.all)
+  two_worlds.run(with_server, worlds => {
+    (ann, bo, rex) = (researcher("ann"), researcher("bo"), reviewer("rex"))
+    _ = submit(bo, "A,0,15,3")
+    uploaded = worlds.secretly_either(
+      owner: rex,
+      outsiders: [bo, anonymous()],
+      () => upload(ann, "A,0,15,3"),
+      () => upload(ann, "A,0,15,4"),
+    )
+    _ = decide(rex, uploaded.text_at("id"), fate)
+    _ = decide(rex, submit(bo, "A,0,15,3"), :let_out)
+    _ = decide(rex, submit(bo, "A,0,15,4"), :turned_down)
   })
 }
 
@@ -1208,17 +1266,26 @@ test "no sequence of requests breaks a rule" (seed: request_search.Seed) {
   request_search.run(with_server, seed, set_up_customer)
 }
 
-test "no researcher can tell whether a waiting file is flagged" {
-  two_worlds.run(with_server, worlds => {
+// Ann is meant to be told when she sends her own bytes again, so the scene makes the outsiders'
+// uploads itself. She sends the same rows with a blank line, and the others send the very bytes.
+fn check_flag_is_hidden(flagged: Str, unflagged: Str) {
+  two_worlds.run(with_server, except: ["POST /files"], scene: worlds => {
     (ann, bo) = (researcher("ann"), researcher("bo"))
     uploaded = worlds.secretly_either(
       owner: reviewer("rex"),
       outsiders: [ann, bo, anonymous()],
-      () => upload(ann, "A,0,15,50\nA,0,16,53"),
-      () => upload(ann, "A,0,15,50\nA,0,16,73"),
+      () => upload(ann, flagged),
+      () => upload(ann, unflagged),
     )
     for outsider in [ann, bo, anonymous()] { _ = release(outsider, uploaded.text_at("id")) }
+    for rows in [flagged, unflagged] {
+      _ = (upload(ann, "{rows}\n"), upload(bo, rows), upload(anonymous(), rows))
+    }
   })
+}
+
+test "no researcher can tell whether a waiting file is flagged" {
+  check_flag_is_hidden("A,0,15,50\nA,0,16,53", "A,0,15,50\nA,0,16,73")
 }
 
 type Fate = left_waiting | let_out | turned_down

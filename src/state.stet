@@ -1,9 +1,10 @@
 // The stored data, and the rules that every change to it has to follow. access.stet says who may
 // see what.
-part access, audit
+part access, audit, copies
 
 import error
 import json { Json }
+import sha256
 import unicode
 import server/saved_state { Tx }
 import server/store
@@ -90,6 +91,7 @@ data FileIndexes {
   owner: store.Index<Text>,
   status: store.Index<Text>,
   waiting_owner: store.Index<Text>,
+  owner_and_digest: store.Index<(Text, Digest)>,
 }
 
 FileIndexes is store.Indexes<Text, File> {
@@ -97,6 +99,7 @@ FileIndexes is store.Indexes<Text, File> {
     @owner.add(file.owner)
     @status.add(file.status().name)
     if file.decision is none { @waiting_owner.add(file.owner) }
+    @owner_and_digest.add((file.owner, digest_of(file.text)))
   }
 }
 
