@@ -18,6 +18,12 @@ pub fn State.own_same_as(self, by: Researcher, id: Str) -> SameAs? {
   latest_copy(alike, id, file)
 }
 
+// A reviewer is told of anyone's.
+pub fn State.same_as_to_review(self, by: Reviewer, id: Str) -> SameAs? {
+  file = @file_to_review(by.caller.id, id)
+  latest_copy(@files.all_with_key(it => it.digest, digest_of(file.text)), id, file)
+}
+
 // Ids sort in the order of their uploads.
 fn latest_copy(
   take alike: store.Iter<Text, File, store.InMemory, store.ByIndex<Text>>,

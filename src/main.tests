@@ -569,6 +569,108 @@ fn own_hint(owner: TestClient, id: Str) -> Text {
   shown
 }
 
+// What a reviewer is told, which has to be the same in their list.
+fn board_hint(rex: TestClient, id: Str) -> Text {
+  review = rex.get("/reviews/{id}")
+  shown = hint_in(review.json_at("file"))
+  expect hint_in_list(rex.get("/reviews?status={review.text_at("file.status")}"), id) == shown
+  shown
+}
+
+// While Ann is the only researcher, she and Rex are told the same.
+fn Desk.hint(self, id: Str) -> Text {
+  shown = own_hint(@ann, id)
+  expect board_hint(@rex, id) == shown
+  shown
+}
+
+// Uploads a file that has to get this hint on every route, and returns its id.
+fn Desk.send(self, name: Str, text: Str, expected: Str) -> Text {
+  reply = upload_as(@ann, name, text)
+  expect hint_in(reply.body) == expected and @hint(reply.text_at("id")) == expected
+  reply.text_at("id")
+}
+
+fn check_three_copies(desk: Desk) {
+  text = csv_of("A,0,15,250")
+  one = desk.send("one.csv", text, "")
+  two = desk.send("two.csv", text, hint(one, "one.csv", "waiting"))
+  expect two != one and desk.hint(one) == ""
+
+  expect refuse(desk.rex, one).status() == 204
+  expect desk.ann.get("/files/{two}").text_at("status") == "waiting"
+  expect desk.hint(two) == hint(one, "one.csv", "refused") and desk.findings(two) == []
+  expect release(desk.rex, two).status() == 204
+  expect desk.hint(two) == hint(one, "one.csv", "refused")
+
+  three = desk.send("three.csv", text, hint(two, "two.csv", "released"))
+  expect desk.ann.get("/files/{three}").text_at("status") == "waiting"
+  download = desk.ann.get("/files/{three}/download")
+  expect download.status() == 409 and download.text_at("error") == "not_released"
+}
+
+fn check_near_copies(desk: Desk) {
+  first = csv_of("A,0,15,250")
+  _ = desk.send("one.csv", csv_of("a,0,15,250"), "")
+  _ = desk.send("one.csv", first.replace("\n", "\r\n"), "")
+  _ = desk.send("one.csv", first.trim_suffix("\n"), "")
+  _ = desk.send("one.csv", csv_of("A,0,15,260"), "")
+}
+
+fn check_flagged_copy(desk: Desk) {
+  first = desk.send("b.csv", csv_of("B,0,15,3"), "")
+  expect release(desk.rex, first, with_reason(desk.rex, first)).status() == 204
+  again = desk.send("b.csv", csv_of("B,0,15,3"), hint(first, "b.csv", "released"))
+  expect desk.rex.get("/reviews/{again}").json_at("summary") == `{"threshold":10,"findings":1}`
+  refused = release(desk.rex, again)
+  expect refused.status() == 409 and refused.text_at("error") == "reason_required"
+}
+
+// Each of the ten has to name the one that was saved just before it.
+fn check_chain(desk: Desk, replies: [Reply]) {
+  var expected = ""
+  for reply in replies.sorted_by(it => it.text_at("id")) {
+    expect hint_in(reply.body) == expected and desk.hint(reply.text_at("id")) == expected
+    expected = hint(reply.text_at("id"), "c.csv", "waiting")
+  }
+}
+
+fn Desk.all_hints(self) -> List<Text> {
+  list = @ann.get("/files")
+  List.filled_by(list.int_at("files.size"), at => @hint(list.text_at("files.{at}.id")))
+}
+
+test "a copy names the latest upload before it with the same bytes, and needs its own review" {
+  set_time_limit(120s)
+  with_server(() => {
+    desk = Desk { ann: researcher("ann"), rex: reviewer("rex") }
+    check_three_copies(desk)
+    check_near_copies(desk)
+    check_flagged_copy(desk)
+
+    text = csv_of("C,0,15,40")
+    at_once = simulate(only: [], () => tasks.map_index(10, _ => upload_as(desk.ann, "c.csv", text)))
+    check_chain(desk, at_once)
+
+    hints = desk.all_hints()
+    kill()
+    start([])
+    expect hints.size == 19 and desk.all_hints() == hints
+  })
+}
+
+test "a reviewer is told of the latest copy, whoever sent it" {
+  with_server(() => {
+    (ann, bo, rex, text) =
+      (researcher("ann"), researcher("bo"), reviewer("rex"), csv_of("A,0,15,40"))
+    ids = [ann, bo, rex, ann].map(client => upload_as(client, "t.csv", text).text_at("id"))
+    expect refuse(rex, ids[0]).status() == 204
+    expect board_hint(rex, ids[0]) == ""
+    expect board_hint(rex, ids[1]) == hint(ids[0], "t.csv", "refused")
+    expect board_hint(rex, ids[3]) == hint(ids[2], "t.csv", "waiting")
+  })
+}
+
 test "a researcher is told of their own latest copy, and never of someone else's" {
   with_server(() => {
     (ann, bo) = (researcher("ann"), admit("bo", each(Role.researcher, Role.reviewer)).0)

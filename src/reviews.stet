@@ -7,7 +7,7 @@ import ./evidence { FindingView }
 import ./paging { PageSize, Paging }
 import ./roles { Reviewer }
 import ./screening { Summary }
-import ./state { database, File, NewReason, Status }
+import ./state { database, File, NewReason, SameAs, Status }
 
 pub fn add_routes(edit router: http.Router<Text>) {
   router.read("GET /reviews", list)
@@ -31,9 +31,10 @@ data FileView is Json {
   findings_at_upload: Size?,
   status: Status,
   decision: DecisionView?,
+  same_as: SameAs?,
 }
 
-fn file_view(people: Members, id: Str, file: File) -> FileView {
+fn file_view(people: Members, id: Str, file: File, same_as: SameAs?) -> FileView {
   FileView {
     id,
     name: file.name,
@@ -46,6 +47,7 @@ fn file_view(people: Members, id: Str, file: File) -> FileView {
       decided_at: decision.decided_at,
       reason: decision.reason,
     }),
+    same_as,
   }
 }
 
@@ -57,9 +59,14 @@ data Filter is http.Query { status: Status = :waiting }
 data FileList is Json { files: List<FileView>, next: Text? }
 
 fn list(by: Reviewer, request: Request, filter: Filter, paging: Paging) -> FileList {
-  page = database.read(request, state => state.files_to_review(by, filter.status, paging))
+  (found, next) = database.read(request, state => {
+    page = state.files_to_review(by, filter.status, paging)
+    (page.items.map(((id, file)) => (id, file, state.same_as_to_review(by, id))), page.next)
+  })
+
   people = database.members()
-  FileList { files: page.items.map(((id, file)) => file_view(people, id, file)), next: page.next }
+  files = found.map(((id, file, same_as)) => file_view(people, id, file, same_as))
+  FileList { files, next }
 }
 
 data FindingsPage is http.Query { from: Size = 0, limit: PageSize = 100 }
@@ -72,10 +79,14 @@ data ReviewView is Json {
 }
 
 fn show(by: Reviewer, request: Request, id: Str, wanted: FindingsPage) -> ReviewView {
-  review = database.read(request, state => state.review(by, id, wanted.from, wanted.limit))
+  (review, same_as) = database.read(request, state => {
+    (state.review(by, id, wanted.from, wanted.limit), state.same_as_to_review(by, id))
+  })
+
   (findings, next) = request.compute(() => evidence.page_of(review))
   summary = review.screening.summary()
-  ReviewView { file: file_view(database.members(), id, review.file), summary, findings, next }
+  file = file_view(database.members(), id, review.file, same_as)
+  ReviewView { file, summary, findings, next }
 }
 
 fn show_file(by: Reviewer, id: Str) -> Response {

@@ -91,6 +91,7 @@ data FileIndexes {
   owner: store.Index<Text>,
   status: store.Index<Text>,
   waiting_owner: store.Index<Text>,
+  digest: store.Index<Digest>,
   owner_and_digest: store.Index<(Text, Digest)>,
 }
 
@@ -99,7 +100,9 @@ FileIndexes is store.Indexes<Text, File> {
     @owner.add(file.owner)
     @status.add(file.status().name)
     if file.decision is none { @waiting_owner.add(file.owner) }
-    @owner_and_digest.add((file.owner, digest_of(file.text)))
+    digest = digest_of(file.text)
+    @digest.add(digest)
+    @owner_and_digest.add((file.owner, digest))
   }
 }
 
