@@ -705,6 +705,56 @@ test "no researcher can find what's in someone else's file by uploading a guess"
   })
 }
 
+type Sender = Int where 0 <= it <= 1
+type CopyStep = send(Sender, is_flagged: Bool) | judge(Slot, Fate) | restart
+type CopySteps = List<CopyStep> where it.size <= 10
+
+data Sent { id: Text, name: Text, sender: Sender, is_flagged: Bool, status: Text = "waiting" }
+
+// There are just two texts, so `is_flagged` says which one a file has.
+fn model_hint(earlier: [Sent], is_flagged: Bool) -> Text {
+  latest = earlier.last_where(file => file.is_flagged == is_flagged) else return ""
+  hint(latest.id, latest.name, latest.status)
+}
+
+fn Sent.judge(edit self, rex: TestClient, fate: Fate) {
+  if @status != "waiting" or fate == :left_waiting { return }
+  if @is_flagged { expect error_of(release(rex, @id)) == "reason_required" }
+  expect decide(rex, @id, fate).status() == 204
+  @status = if fate == :let_out { "released" } else { "refused" }
+}
+
+test "the hints agree with a model that looks at every earlier upload" (steps: CopySteps) {
+  set_time_limit(120s)
+  with_server(() => {
+    (senders, rex) = ([researcher("ann"), researcher("bo")], reviewer("rex"))
+    var files = List<Sent>()
+    for step in steps {
+      match step {
+        :send(sender, is_flagged) => {
+          (name, text) = ("{files.size}.csv", csv_of(if is_flagged { "A,0,,3" } else { "B,0,,30" }))
+          reply = upload_as(senders[sender], name, text)
+          own = files.filter(file => file.sender == sender)
+          expect hint_in(reply.body) == model_hint(own, is_flagged)
+          files.push(Sent { id: reply.text_at("id"), name, sender, is_flagged })
+        }
+        :judge(slot, fate) => if slot < files.size { files[slot].judge(rex, fate) }
+        :restart => {
+          power_loss()
+          start([])
+        }
+      }
+
+      for at, file in files {
+        (owner, own) = (senders[file.sender], files[..at].filter(it => it.sender == file.sender))
+        expect owner.get("/files/{file.id}").text_at("status") == file.status
+        expect own_hint(owner, file.id) == model_hint(own, file.is_flagged)
+        expect board_hint(rex, file.id) == model_hint(files[..at], file.is_flagged)
+      }
+    }
+  })
+}
+
 // ## Races and failures
 
 test "when two files that clash are released at once, only one leaves" {
