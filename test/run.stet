@@ -7,6 +7,8 @@ import ./server { admit, header, sign_in, start, upload }
 
 data Summary is Json { threshold: Int, findings: Int }
 data Review is Json { summary: Summary }
+data SameAs is Json { id: Text }
+data File is Json { same_as: SameAs? }
 data Approval is Json { reason: Text, seen: Summary }
 
 const max_rows = 10_000
@@ -59,6 +61,14 @@ fn every_range_table() -> Text {
   text
 }
 
+// A copy of the largest file is found, and one that differs in just one byte at the end isn't a
+// copy.
+fn check_largest_copies(ann: web.Client, largest: Str, id: Str) {
+  copies = [largest[..max_bytes - 2] + "\r\n", Text(largest)].map(text => upload(ann, text))
+  named = copies.map(it => ann.get_json<File>("/files/{it}").same_as?.id else "")
+  if named != ["", id] { panic("the largest copies name {named}") }
+}
+
 // The quickest of three tries, since a busy machine can hold up any one of them.
 fn upload_time(client: web.Client, text: Str) -> Duration {
   times = List.filled_by(3, _ => {
@@ -93,6 +103,7 @@ fn main() {
   server = start("chair")
   if ann.get("/files/{first}/download").body != largest.bytes { panic("the file has changed") }
   release(rex, second, findings: max_rows)
+  check_largest_copies(ann, largest, first)
 
   release(rex, upload(ann, most_flagged_table()), findings: 45_000_000)
   release(rex, upload(ann, widest_table()), findings: 5_000)
