@@ -5,7 +5,8 @@ part of state
 
 // Whether two states agree on all that a researcher may know of the file with this id. They may
 // differ in any way in other people's files, in the releases, in what the checks have found, and in
-// the text of a file that's still in quarantine.
+// the text of a file that's still in quarantine, but for which of the researcher's own earlier
+// uploads it's a copy of.
 pub spec fn State.is_alike_for(self, other: State, by: Researcher, id: Text) -> Bool {
   match (@files.row(id), other.files.row(id)) {
     (some(file), some(twin)) if file.owner == by.caller.id => twin.owner == file.owner
@@ -15,7 +16,19 @@ pub spec fn State.is_alike_for(self, other: State, by: Researcher, id: Text) -> 
       and twin.status() == file.status()
       and twin.decision?.decided_at == file.decision?.decided_at
       and twin.decision?.reason == file.decision?.reason
+      and @has_same_own_copies(other, by, id)
     (file, twin) => file?.owner != by.caller.id and twin?.owner != by.caller.id
+  }
+}
+
+spec fn State.has_same_own_copies(self, other: State, by: Researcher, id: Text) -> Bool {
+  every copy_id: Text {
+    is_copy = @is_earlier_copy(copy_id, id, by.caller.id)
+    is_copy == other.is_earlier_copy(copy_id, id, by.caller.id)
+      and if is_copy {
+        @files.row(copy_id)?.name == other.files.row(copy_id)?.name
+          and @files.row(copy_id)?.status() == other.files.row(copy_id)?.status()
+      }
   }
 }
 

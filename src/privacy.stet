@@ -8,7 +8,7 @@ fn outcome<T>(reply: fn() -> T fails error.Error) -> Outcome<T> {
 }
 
 // Asking for a file tells a researcher nothing of anyone else's, nothing that the checks found, and
-// nothing of what's in their own until it's released.
+// nothing of what's in their own until it's released, except that they've sent it before.
 pub fn asking_tells_nothing(state: State, other: State, by: Researcher, id: Str) -> ProofOnly<Bool>
     fails nothing {
   claim result
