@@ -22,14 +22,13 @@ spec fn State.is_earlier_copy(self, other_id: Text, id: Text, owner: Text?) -> B
 
 // The hint names the latest of those, with its true name and status, unless there are none.
 spec fn State.is_right_hint(self, hint: SameAs?, id: Text, owner: Text?) -> Bool {
-  (if hint is some(same) {
-    @is_earlier_copy(same.id, id, owner)
-      and @files.row(same.id) is some(earlier)
-      and same.name == earlier.name
-      and same.status == earlier.status()
-  })
+  same = hint else return every other_id: Text { not @is_earlier_copy(other_id, id, owner) }
+  @is_earlier_copy(same.id, id, owner)
+    and @files.row(same.id) is some(earlier)
+    and same.name == earlier.name
+    and same.status == earlier.status()
     and every other_id: Text {
-      if @is_earlier_copy(other_id, id, owner) { hint is some(same) and other_id <= same.id }
+      if @is_earlier_copy(other_id, id, owner) { other_id <= same.id }
     }
 }
 
