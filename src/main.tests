@@ -659,6 +659,15 @@ test "a copy names the latest upload before it with the same bytes, and needs it
   })
 }
 
+// The scene above is too long to be run in many orders.
+test "copies that are sent at once form one chain" {
+  with_server(() => {
+    (desk, text) = (Desk { ann: researcher("ann"), rex: reviewer("rex") }, csv_of("C,0,15,40"))
+    at_once = simulate(only: [], () => tasks.map_index(3, _ => upload_as(desk.ann, "c.csv", text)))
+    check_chain(desk, at_once)
+  })
+}
+
 test "a reviewer is told of the latest copy, whoever sent it" {
   with_server(() => {
     (ann, bo, rex, text) =
