@@ -12,9 +12,10 @@ const password = "a long password"
 pub const header = "areas,age_from,age_to,count\n"
 
 // Starts the server with this CHAIR_NAME, if any, and waits until it says that it's ready.
-pub fn start(chair: Str?) -> exec.Child {
+pub fn start(chair: Str?, folder: Str = "data") -> exec.Child {
   program = settings.program("PROGRAM") else panic("PROGRAM isn't set")
   var env: List<exec.Variable> = [exec.Variable { name: "CHAIR_PASSWORD", value: password }]
+  env.push(exec.Variable { name: "DATA", value: folder })
   if chair is some(name) { env.push(exec.Variable { name: "CHAIR_NAME", value: name }) }
   options = exec.Start { output: :pipe, error: :inherit, env, overrides: exec.any_environment() }
 

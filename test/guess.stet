@@ -1,0 +1,46 @@
+// Ann uploads a table that's slow to check against Bo's released row just if its count is under 7.
+// What the server does next mustn't show whether it is.
+import exec
+import json { Json }
+import tasks
+import ./server { admit, header, start, upload }
+
+data File is Json { findings_at_upload: Int? }
+data FileList is Json { files: List<File> }
+
+fn guess(count: Int) -> Text {
+  codes = List.filled_by(30, i => "A{i.to_radix(36, 1)}")
+  header
+    + "S;{codes.join(";")},0,15,{count}\n".repeat(4_999)
+    + "{codes[..29].join(";")};Z,0,15,100\n".repeat(5_000)
+    + "S;{codes[0]};{codes[26]},0,15,9000\n"
+}
+
+// Returns the count that follows the guess, and how long it takes. The queue's list runs no check.
+fn count_of_guess(secret: Int) -> (Int, Duration) {
+  server = start("chair", folder: "data{secret}")
+  (ann, bo, rex) = (admit("ann", "researcher"), admit("bo", "researcher"), admit("rex", "reviewer"))
+  approval = `{"reason":"Agreed.","seen":{"threshold":10,"findings":1}}`
+  _ = rex.post("/reviews/{upload(bo, "{header}S,0,15,{secret}\n")}/release", :json(approval))
+
+  _ = upload(ann, guess(7))
+  started = Clock.monotonic()
+  while Clock.monotonic() - started < 60s {
+    if rex.get_json<FileList>("/reviews").files[0].findings_at_upload is some(findings) {
+      took = Clock.monotonic() - started
+      if exec.stop(server, :term, 10s) is not :exited(0) { panic("the server didn't stop cleanly") }
+      return (findings, took)
+    }
+
+    _ = tasks.sleep(20ms)
+  }
+
+  panic("the guess wasn't counted")
+}
+
+fn main() {
+  (over, under) = (count_of_guess(5), count_of_guess(9))
+  if over.0 != under.0 or over.1 > under.1 * 3 + 2s {
+    panic("a guess that's too high gets {over}, and one that's too low gets {under}")
+  }
+}
