@@ -25,6 +25,10 @@ claim never uses Screening.new except [
   upload_check.run_in_background,
 ]
 
+// A researcher can also time the work that follows their request. This is the only way to check a
+// file against a release, so only a reviewer may set it off.
+claim never uses Screening.catch_up except [reviews.show, reviews.release]
+
 // A role changes only by the chair's request, or by a handover.
 claim never uses members.set_role except [board.set_role, board.add_chair_from_env]
 
