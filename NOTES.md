@@ -1,12 +1,5 @@
 # Notes
 
-## Open questions about the spec
-- **May a researcher be told that someone else sent the same table?** The ticket for `same_as` has
-  it name the latest earlier upload, whoever sent it. That would break rule 7: a researcher would
-  learn the id, name and status of another's file, and could find a small count in it by uploading
-  guesses. So the rule is kept. Under `/files`, `same_as` names the caller's own latest earlier copy,
-  whatever their role. Under `/reviews` it names anyone's, as the ticket asks.
-
 ## Rules that must always hold
 1. No file leaves until a reviewer has released it, and nobody reviews their own file.
 2. Every count from 1 to just under the board's threshold is flagged.
@@ -15,8 +8,8 @@
 4. Two waiting files can't slip past each other: a file is checked against every release before it.
 5. A flagged file leaves only with a reviewer's recorded reason, given for the evidence as it stands.
 6. The file that leaves is the one that was uploaded, byte for byte, and a decision is final.
-7. A researcher sees no evidence, and nothing of anyone else's files. Their replies never wait for
-   the checks, whose speed would show both.
+7. A researcher sees no evidence, and nothing of anyone else's files, not even that one is a copy of
+   theirs. Nothing that they send sets off a check against a release, or waits for any check.
 8. A decision records the threshold, the releases and the checks that it was made under. A release
    also records the file's own rows, and how many findings they had.
 9. Once a new chair is added, they're the only chair, and no start ever leaves a board that had a
@@ -61,11 +54,8 @@
 - An upload that repeats an `idempotency-key` isn't a copy. It gets the first reply again, in which
   the statuses of the file and of its `same_as` are as they were then.
 - A reviewer's `same_as` may name a file of their own, though they can't review that one.
-- A file's findings are counted just after its upload, and until then it has no `findings_at_upload`.
-  It never gets one if it's decided first, or if three tries each pass 60 s or meet a restart.
-  A count from before remainders were checked is kept, so it may be lower than the file's summary.
-- The server may be busy after an upload, while it counts the findings. A researcher who can measure
-  its load might learn something from that, though each try leaves a file for the reviewers to see.
+- A file has no `findings_alone` until it's been counted, just after its upload. It never gets one if
+  it's decided first, or if three tries each pass 60 s or meet a restart.
 - A researcher isn't told whether a file is flagged, but does see the reason for a decision, so a
   reviewer shouldn't quote a small count in it.
 - A reason has at most 4,000 characters, and at least one letter that shows, in any script, even if

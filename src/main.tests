@@ -123,9 +123,9 @@ test "a file may have 1 MiB" {
 fn submit(client: TestClient, rows: Str) -> Text { upload(client, rows).text_at("id") }
 
 // Waits until the file's findings have been counted.
-fn findings_at_upload(client: TestClient, id: Str) -> Int {
-  expect becomes_true(15m, () => client.get("/reviews/{id}").contains("findings_at_upload"))
-  client.get("/reviews/{id}").int_at("file.findings_at_upload")
+fn findings_alone(client: TestClient, id: Str) -> Int {
+  expect becomes_true(15m, () => client.get("/reviews/{id}").contains("findings_alone"))
+  client.get("/reviews/{id}").int_at("file.findings_alone")
 }
 
 test "a reviewer sees each finding with its rows, and the file itself" {
@@ -133,7 +133,7 @@ test "a reviewer sees each finding with its rows, and the file itself" {
     rows = "A,0,15,50\nb;a,0,15,53\nC,85,,9"
     (id, rex) = (submit(researcher("ann"), rows), reviewer("rex"))
     review = rex.get("/reviews/{id}")
-    expect review.text_at("file.researcher") == "ann" and findings_at_upload(rex, id) == 2
+    expect review.text_at("file.researcher") == "ann" and findings_alone(rex, id) == 2
     expect review.json_at("summary") == `{"threshold":10,"findings":2}`
     expect review.json_at("findings").replace(id, "ID")
       == `[{"kind":"small_count","people":9,`
@@ -284,7 +284,7 @@ test "two waiting files can't slip past each other, in either order" {
     expect release(rex, second).text_at("error") == "reason_required"
 
     review = rex.get("/reviews/{second}")
-    expect findings_at_upload(rex, second) == 0 and review.int_at("findings.0.people") == 3
+    expect findings_alone(rex, second) == 0 and review.int_at("findings.0.people") == 3
     expect review.text_at("findings.0.inner.file") == ids[0]
     expect review.text_at("findings.0.outer.file") == ids[1]
 
@@ -300,7 +300,29 @@ test "an upload is checked against released files, and not against refused ones"
     (ann, rex) = (researcher("ann"), reviewer("rex"))
     expect refuse(rex, submit(ann, "A,0,15,50")).status() == 204
     expect release(rex, submit(ann, "A,0,16,52")).status() == 204
-    expect findings_at_upload(rex, submit(ann, "A,0,17,54")) == 1
+    expect rex.get("/reviews/{submit(ann, "A,0,17,54")}").int_at("summary.findings") == 1
+  })
+}
+
+test "the count after an upload covers the file alone, and only reviewers see it" {
+  with_server(() => {
+    (ann, rex) = (researcher("ann"), reviewer("rex"))
+    expect release(rex, submit(researcher("bo"), "S,0,15,5"), explained_by("Fine.")).status() == 204
+    for alone, rows in ["S,0,16,12", "S,0,16,12\nT,0,15,4"] {
+      uploaded = upload(ann, rows)
+      id = uploaded.text_at("id")
+      expect findings_alone(rex, id) == alone
+      (queue, review) = (rex.get("/reviews"), rex.get("/reviews/{id}"))
+      expect queue.int_at("files.{alone}.findings_alone") == alone
+      expect not queue.contains("findings_at_upload") and not review.contains("findings_at_upload")
+      expect review.json_at("summary") == `{"threshold":10,"findings":` + "{alone + 1}}"
+
+      refused = release(rex, id)
+      expect refused.status() == 409 and refused.text_at("error") == "reason_required"
+      for reply in [uploaded, ann.get("/files"), ann.get("/files/{id}")] {
+        expect not reply.contains("findings")
+      }
+    }
   })
 }
 
@@ -375,7 +397,7 @@ const bands = "A,0,49,300 / A,50,94,200"
 fn check_one_total(desk: Desk) -> Text {
   id = desk.submit("{bands} / A,0,,503")
   expect desk.findings(id) == ["3 by age: :4 less :2 :3 {left("A", "[95,120]")}"]
-  expect findings_at_upload(desk.rex, id) == 1
+  expect findings_alone(desk.rex, id) == 1
   expect error_of(release(desk.rex, id)) == "reason_required"
 
   expect desk.check("{bands} / A,0,,509") == ["9 by age: :4 less :2 :3 {left("A", "[95,120]")}"]
@@ -516,10 +538,10 @@ test "a reviewer's queue has other people's waiting files, oldest first" {
     ids = [submit(ann, "A,0,,70"), submit(ann, "B,0,,7"), submit(ann, "C,0,,70")]
     expect release(rex, ids[0]).status() == 204
 
-    _ = findings_at_upload(rex, ids[1])
+    _ = findings_alone(rex, ids[1])
     queue = rex.get("/reviews")
     expect queue.int_at("files.size") == 2 and queue.text_at("files.0.id") == ids[1]
-    expect queue.int_at("files.0.findings_at_upload") == 1
+    expect queue.int_at("files.0.findings_alone") == 1
     expect rex.get("/reviews?status=released").text_at("files.0.id") == ids[0]
     expect rex.get("/reviews?status=refused").int_at("files.size") == 0
     expect ann.get("/reviews").status() == 403
@@ -843,7 +865,7 @@ test "whatever fails, an upload that was saved has its findings counted" {
       wait(1s)
     })
 
-    expect findings_at_upload(rex, submit(client, "A,0,,7")) == 1
+    expect findings_alone(rex, submit(client, "A,0,,7")) == 1
   })
 }
 
@@ -1356,6 +1378,10 @@ fn check_against_model(tables: [List<Row>], actions: [Action]) {
     var model = Model { threshold: 4 }
     _ = set_threshold(chair, model.threshold)
     for own in tables { model.files.push(model_upload(ann, model, own)) }
+    for file in model.files {
+      expect findings_alone(rex, file.id) == file.seen.findings.size
+    }
+
     for action in actions {
       match action {
         :look(slot) => model.files[slot].seen = model.evidence_for(slot)

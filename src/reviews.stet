@@ -29,6 +29,7 @@ data FileView is Json {
   researcher: Text,
   uploaded_at: Moment,
   findings_at_upload: Size?,
+  findings_alone: Size?,
   status: Status,
   decision: DecisionView?,
   same_as: SameAs?,
@@ -41,6 +42,7 @@ fn file_view(people: Members, id: Str, file: File, same_as: SameAs?) -> FileView
     researcher: name_of(people, file.owner),
     uploaded_at: file.uploaded_at,
     findings_at_upload: file.findings_at_upload,
+    findings_alone: file.findings_alone,
     status: file.status(),
     decision: file.decision.map(decision => DecisionView {
       reviewer: name_of(people, decision.reviewer),

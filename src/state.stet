@@ -58,12 +58,14 @@ pub data Decision {
 }
 
 // `text` is private, so that only access.stet can hand it out. It's frozen so that looking a file
-// up doesn't copy it. `findings_at_upload` is none until upload_check.stet has counted them.
+// up doesn't copy it. `findings_alone` is none until upload_check.stet has counted them. Earlier
+// versions saved `findings_at_upload` in its place, which also covered the releases.
 pub type File {
   pub readonly owner: Text,
   pub readonly name: FileName,
   pub readonly uploaded_at: Moment,
   pub readonly findings_at_upload: Size? = none,
+  pub readonly findings_alone: Size? = none,
   pub readonly decision: Decision? = none,
   text: Frozen<Text>,
 }
@@ -80,6 +82,10 @@ pub fn File.status(self) -> Status {
     some(:released(_)) => :released
     some(:refused) => :refused
   }
+}
+
+fn File.is_counted(self) -> Bool {
+  @findings_alone is not none or @findings_at_upload is not none
 }
 
 // Whether `rows` are what's read from the file's text.
@@ -137,15 +143,21 @@ pub State is saved_state.Stored {
       earlier = old_file else return true
       earlier.decision is none
         and new_file is some(later)
-        and File { ..earlier, findings_at_upload: none }
-          == File { ..later, findings_at_upload: none, decision: none }
-        and (earlier.findings_at_upload is none
-          or later.findings_at_upload == earlier.findings_at_upload)
+        and File { ..earlier, findings_alone: none }
+          == File { ..later, findings_alone: none, decision: none }
+        and (not earlier.is_counted() or later.findings_alone == earlier.findings_alone)
     })
 
     kept_is_untouched =
       tx.keeps_rule("a file is never edited or removed, and a decision is final", is_untouched)
     proved require kept_is_untouched
+
+    has_no_old_count = files.all_changes(before.files, (_, old_file, new_file) => {
+      old_file is not none or new_file?.findings_at_upload is none
+    })
+
+    kept_has_no_old_count = tx.keeps_rule("a new file has no findings_at_upload", has_no_old_count)
+    proved require kept_has_no_old_count
 
     is_own = files.all_changes(before.files, (_, old_file, new_file) => {
       old_file is not none or (new_file?.owner == tx.user_id and tx.role >= Role.researcher.rank)
@@ -255,9 +267,13 @@ pub fn State.set_threshold(edit self, tx: Tx, threshold: Threshold) {
 // Files are kept in memory, so one researcher mustn't be able to fill it without a reviewer's help.
 const max_waiting_files = 100
 
-// A new file, and how things stood when it came.
-pub data Upload { file_id: Text, threshold: Threshold, earlier_releases: Size }
-pub Upload is Json { is_saved = true }
+// A new file, and the threshold when it came.
+pub data Upload { file_id: Text, threshold: Threshold }
+
+pub Upload is Json {
+  is_saved = true
+  removed = ["earlier_releases"]
+}
 
 // Puts a file in quarantine. `text` has to be a table that `count_table.parse` accepts.
 pub fn State.add_file(edit self, edit tx: Tx, name: FileName, text: Frozen<Text>) -> Upload {
@@ -267,7 +283,6 @@ pub fn State.add_file(edit self, edit tx: Tx, name: FileName, text: Frozen<Text>
       and file.name == name
       and file.decision is none
       and result.threshold == @threshold
-      and result.earlier_releases == @releases.size()
   }
 
   if tx.role < Role.researcher.rank { fail error.forbidden() }
@@ -280,31 +295,28 @@ pub fn State.add_file(edit self, edit tx: Tx, name: FileName, text: Frozen<Text>
 
   id = tx.new_id()
   @files.insert(id, File { owner: tx.user_id, name, uploaded_at: tx.now, text })
-  Upload { file_id: id, threshold: @threshold, earlier_releases: @releases.size() }
+  Upload { file_id: id, threshold: @threshold }
 }
 
-// How many findings a file had at its upload, or none if it's no longer waiting.
+// How many findings a file has by itself, or none if it's no longer waiting.
 pub fn State.count_findings(self, upload: Upload) -> Size? {
   claim if @files.row(upload.file_id) is some(file)
       and file.decision is none
       and count_table.try_parse(file.text.value) is some(rows) {
-    earlier = @history()[..min(upload.earlier_releases, @history().size)]
-    result == finding_count(rows, earlier, upload.threshold, :with_remainders)
+    result == finding_count(rows, [], upload.threshold, :with_remainders)
   }
 
   file = @files.get(upload.file_id) else panic("a file is never removed")
   if file.decision is not none { return none }
   rows = count_table.try_parse(file.text.value) else panic("a file is read before it's saved")
-  var screening = Screening(Frozen.of(rows), upload.threshold)
-  screening.catch_up(@released_tables().first_items(upload.earlier_releases))
-  screening.findings.total
+  Screening(Frozen.of(rows), upload.threshold).findings.total
 }
 
 // Saves that count, unless the file has been decided in the meantime.
 pub fn State.record_findings(edit self, id: Str, findings: Size) {
   file = @files.get(id) else panic("a file is never removed")
-  if file.decision is none and file.findings_at_upload is none {
-    @files.put(id, File { ..file, findings_at_upload: findings })
+  if file.decision is none and not file.is_counted() {
+    @files.put(id, File { ..file, findings_alone: findings })
   }
 }
 

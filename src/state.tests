@@ -7,9 +7,13 @@ fn file_of(owner: Str) -> File {
     owner,
     name: "t.csv",
     uploaded_at: Moment.epoch(),
-    findings_at_upload: 0,
+    findings_alone: 0,
     text: Frozen.of("text"),
   }
+}
+
+fn counted_earlier() -> File {
+  File { ..file_of("ann"), findings_at_upload: 0, findings_alone: none }
 }
 
 fn decision_by(reviewer: Str, verdict: Verdict, reason: Reason?) -> Decision {
@@ -36,12 +40,14 @@ fn released_by(reviewer: Str, findings: Size, reason: Reason?) -> File {
 }
 
 // Returns whether the rules let `user_id` make this edit, when Ann's file "f" is waiting, her file
-// "old" has been refused, and her file "first" has been released.
+// "old" has been refused, her file "first" has been released, and her file "early" is waiting with
+// an earlier version's count.
 fn is_allowed(user_id: Str, role: Role, make_edit: fn(edit State)) -> Bool {
   var before = State {}
   before.files.put("f", file_of("ann"))
   before.files.put("old", refused_by("rex"))
   before.files.put("first", released_by("rex", 0, none))
+  before.files.put("early", counted_earlier())
   before.releases.put(1, release_of("first"))
   var after = copy before, tx = saved_state.fake_tx(user_id, Moment.epoch(), role.rank)
   make_edit(edit after)
@@ -58,17 +64,26 @@ test "a file is never edited or removed, and a decision is final" {
 }
 
 test "a file's count at upload is never changed" {
-  recounted = File { ..file_of("ann"), findings_at_upload: each(none, some(1)) }
+  count = each(none, some(1))
+  recounted = File { ..file_of("ann"), findings_alone: count }
   expect not is_allowed("", :applicant, state => state.files.put("f", recounted))
+  early = File { ..counted_earlier(), findings_at_upload: count }
+  expect not is_allowed("", :applicant, state => state.files.put("early", early))
 }
 
-test "a file is counted as things stood at its upload, and only while it's waiting" {
+test "no file gains a findings_at_upload, and one that has it gets no findings_alone" {
+  both = File { ..counted_earlier(), findings_alone: 0 }
+  expect not is_allowed("", :applicant, state => state.files.put(each("f", "early"), both))
+  expect not is_allowed("ann", :researcher, state => state.files.put("g", counted_earlier()))
+}
+
+test "a file is counted alone, by the threshold at its upload, and only while it's waiting" {
   var state = State {}
   var ann = saved_state.fake_tx("ann", Moment.epoch(), Role.researcher.rank)
   header = "areas,age_from,age_to,count\n"
   earlier = Frozen.of(count_table.parse("{header}A,0,15,50"))
   state.releases.put(1, Release { file_id: "first", rows: earlier })
-  upload = state.add_file(edit ann, "t.csv", Frozen.of("{header}A,0,16,53\nB,0,,15"))
+  upload = state.add_file(edit ann, "t.csv", Frozen.of("{header}A,0,16,53\nB,0,,15\nC,0,,9"))
 
   state.releases.put(2, Release { file_id: "second", rows: earlier })
   state.threshold = 20
@@ -81,7 +96,7 @@ test "a file is counted as things stood at its upload, and only while it's waiti
   )
   expect state.count_findings(upload) is none
   state.record_findings(upload.file_id, 1)
-  expect state.files.get(upload.file_id)?.findings_at_upload is none
+  expect state.files.get(upload.file_id)?.findings_alone is none
 }
 
 test "a file belongs to the researcher who uploaded it" {

@@ -1,5 +1,6 @@
-// Counts a new file's findings, for the reviewers' queue. That's left until after the upload, since
-// its researcher could otherwise tell from the reply's speed what's in other people's releases.
+// Counts a new file's findings, for the reviewers' queue, once its upload has been answered. That
+// covers the file alone, since its researcher could otherwise tell from the server's load what's in
+// other people's releases.
 import cores
 import error
 import tasks

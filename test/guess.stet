@@ -5,7 +5,7 @@ import json { Json }
 import tasks
 import ./server { admit, header, start, upload }
 
-data File is Json { findings_at_upload: Int? }
+data File is Json { findings_alone: Int? }
 data FileList is Json { files: List<File> }
 
 fn guess(count: Int) -> Text {
@@ -26,7 +26,7 @@ fn count_of_guess(secret: Int) -> (Int, Duration) {
   _ = upload(ann, guess(7))
   started = Clock.monotonic()
   while Clock.monotonic() - started < 60s {
-    if rex.get_json<FileList>("/reviews").files[0].findings_at_upload is some(findings) {
+    if rex.get_json<FileList>("/reviews").files[0].findings_alone is some(findings) {
       took = Clock.monotonic() - started
       if exec.stop(server, :term, 10s) is not :exited(0) { panic("the server didn't stop cleanly") }
       return (findings, took)
