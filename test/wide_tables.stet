@@ -1,0 +1,55 @@
+// Twelve wide tables with no findings are released, and then files of one row are checked.
+import exec
+import json { Json }
+import web
+import ./server { admit, header, start, upload }
+
+data Summary is Json { findings: Int }
+data Review is Json { summary: Summary }
+
+// Each table's 5,000 totals have V and 30 codes of its own. Its other rows are all but inside them.
+fn wide_table(number: Int, is_varied: Bool) -> Text {
+  codes = List.filled_by(30, i => (30 * number + i).to_radix(36, 2))
+  (all, most) = (codes.join(";"), codes[..29].join(";"))
+  totals = List.filled_by(5_000, i => "V;{all},0,,{if is_varied { 9000 + 20 * i } else { 9000 }}\n")
+  others = List.filled_by(5_000, i => {
+    "{most};{if is_varied { "z{i}" } else { "zz" }},0,,{100 + 20 * (i % 50)}\n"
+  })
+
+  header + totals.join("") + others.join("")
+}
+
+fn promptly<E>(request: fn() fails E) {
+  started = Clock.monotonic()
+  request()
+  took = Clock.monotonic() - started
+  if took > 10s { panic("the request took {took}") }
+}
+
+fn check_summary(rex: web.Client, id: Str, expected: Int) {
+  found = rex.get_json<Review>("/reviews/{id}").summary.findings
+  if found != expected { panic("there are {found} findings, and not {expected}") }
+}
+
+fn release(rex: web.Client, id: Str) { _ = rex.post("/reviews/{id}/release", :json("\{}")) }
+
+fn check_twelve(is_varied: Bool, findings: Int) {
+  folder = "data{findings}"
+  var server = start("chair", folder)
+  (ann, bo, rex) = (admit("ann", "researcher"), admit("bo", "researcher"), admit("rex", "reviewer"))
+  for number in 0..12 { release(rex, upload(ann, wide_table(number, is_varied))) }
+  _ = exec.stop(server, :term, 10s)
+  server = start("chair", folder)
+
+  safe = upload(bo, "{header}V,0,,5000\n")
+  promptly(() => check_summary(rex, safe, 0))
+  promptly(() => release(rex, safe))
+  flagged = upload(bo, "{header}V,0,,8995\n")
+  promptly(() => check_summary(rex, flagged, findings))
+  if exec.stop(server, :term, 10s) is not :exited(0) { panic("the server didn't stop cleanly") }
+}
+
+fn main() {
+  check_twelve(is_varied: false, findings: 60_000)
+  check_twelve(is_varied: true, findings: 12)
+}
