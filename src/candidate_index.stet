@@ -2,7 +2,7 @@
 // candidate's first area is one of the total's, and by age it's the total's first.
 import ./remainders {
   Axis, Subtraction, has_fewer_areas_for_ages, goes_before, is_candidate, is_in_order, is_shortlist,
-  leaves_small_group, put_in_order,
+  is_sum_of_parts, leaves_few, leaves_small_group, put_in_order,
 }
 import ./rows { Row, Threshold, areas_are_distinct }
 
@@ -73,20 +73,59 @@ fn CandidateIndex.shortlist(self, total: Row, by: Axis) -> List<Size> {
   found
 }
 
-pub fn has_small_remainder(
+// A total's areas and its first and last ages, and the way that it's checked.
+type Cover = ([Text], Int, Int, Axis)
+
+fn cover_of(total: Row, by: Axis) -> Cover { (total.areas, total.age_from, total.age_to, by) }
+
+// Checks the totals of the table `own` with `other`. A total's parts don't depend on its count, so
+// they're found just once for all the totals that cover the same people.
+pub type TotalChecker {
+  pub readonly other: read CandidateIndex,
+  pub readonly own: read CandidateIndex,
+  sums: Map<Cover, i128?> = Map(),
+}
+  claim every total: Row {
+    every by: Axis {
+      if @sums.get(cover_of(total, by)) is some(sum) {
+        is_sum_of_parts(sum, total, by, @other.rows, @own.rows)
+      }
+    }
+  }
+
+pub fn TotalChecker.new(other: CandidateIndex, own: CandidateIndex) -> TotalChecker {
+  claim result.other.rows == other.rows and result.own.rows == own.rows
+
+  TotalChecker { other, own }
+}
+
+pub fn TotalChecker.has_small_remainder(
+  edit self,
   total: Row,
   by: Axis,
-  other: CandidateIndex,
-  own: CandidateIndex,
   threshold: Threshold,
 ) -> Bool {
-  claim result == leaves_small_group(total, by, other.rows, own.rows, threshold)
+  from total
+  claim result == leaves_small_group(total, by, @other.rows, @own.rows, threshold)
+  claim @other.rows == old @other.rows and @own.rows == old @own.rows
 
-  shortlist = other.shortlist(total, by)
+  shortlist = @other.shortlist(total, by)
   if shortlist.is_empty() { return false }
+
+  // Comparing areas is what's slow, so a total with just one isn't worth remembering.
+  is_wide = total.areas.size > 1
+  if is_wide and @sums.get(cover_of(total, by)) is some(sum) {
+    return leaves_few(total, sum, threshold)
+  }
+
   var subtraction = Subtraction(total, by)
-  _ = subtraction.take_parts(other.rows, shortlist)
-  if subtraction.part_count == 0 or subtraction.people >= total.count { return false }
-  _ = subtraction.take_parts(own.rows, own.shortlist(total, by))
-  subtraction.leaves_few(threshold)
+  _ = subtraction.take_parts(@other.rows, shortlist)
+  if subtraction.people >= total.count { return false }
+  if subtraction.part_count > 0 {
+    _ = subtraction.take_parts(@own.rows, @own.shortlist(total, by))
+  }
+
+  sum = subtraction.sum()
+  if is_wide { @sums[cover_of(total, by)] = sum }
+  leaves_few(total, sum, threshold)
 }

@@ -99,6 +99,13 @@ pub spec fn leaves_small_group(
     and is_small_group(total.count - parts.sum(row => row.count), threshold)
 }
 
+// `sum` is none if the total's parts don't make a remainder, whatever its count is.
+pub spec fn is_sum_of_parts(sum: i128?, total: Row, by: Axis, other: [Row], own: [Row]) -> Bool {
+  parts = parts_of(total, by, other, own)
+  (sum is not none) == (parts.size >= 2 and parts_from(total, by, other, []).size >= 1)
+    and if sum is some(people) { people == parts.sum(row => row.count) }
+}
+
 // ## Candidates
 
 pub inline fn has_candidate(total: Row, by: Axis, row: Row) -> Bool {
@@ -271,8 +278,13 @@ fn Subtraction.add(edit self, row: Row) {
   @parts = proof_only(@parts + [row])
 }
 
-pub fn Subtraction.leaves_few(self, threshold: Threshold) -> Bool {
-  @part_count >= 2 and 0 < @total.count - @people < threshold
+// The parts' sum, or none if there are too few of them for a remainder.
+pub fn Subtraction.sum(self) -> i128? {
+  if @part_count >= 2 { @people } else { none }
+}
+
+pub fn leaves_few(total: Row, sum: i128?, threshold: Threshold) -> Bool {
+  sum is some(people) and 0 < total.count - people < threshold
 }
 
 // ## The whole of a remainder

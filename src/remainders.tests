@@ -16,7 +16,7 @@ fn is_flagged(lines: Str) -> Bool {
   rows = table_of(lines)
   var subtraction = Subtraction(rows[0], :age)
   _ = subtraction.take_parts(rows, candidates_in(rows, rows[0], :age))
-  subtraction.leaves_few(10)
+  leaves_few(rows[0], subtraction.sum(), 10)
 }
 
 fn left_by(lines: Str, by: Axis) -> Left {

@@ -1,6 +1,6 @@
 // Checks one file: its own rows, and then those against each release in turn.
 import json { Json }
-import ./candidate_index { CandidateIndex, has_small_remainder }
+import ./candidate_index { CandidateIndex, TotalChecker }
 import ./findings { Finding, Findings, Place }
 import ./remainders { leaves_small_group }
 import ./row_index { RowIndex }
@@ -385,6 +385,7 @@ fn add_remainders(
   claim findings.total
     == (old findings).total + remainder_count(others.rows, totals.rows, threshold)
 
+  var checker = TotalChecker(others, totals)
   for at, row in totals.rows {
     invariant every finding: Finding {
       findings.all.has(finding)
@@ -401,11 +402,11 @@ fn add_remainders(
           total => leaves_small_group(total, :area, others.rows, totals.rows, threshold)
         )
 
-    if has_small_remainder(row, :age, others, totals, threshold) {
+    if checker.has_small_remainder(row, :age, threshold) {
       findings.add(:small_remainder(Place { table, at }, :age, other_table))
     }
 
-    if has_small_remainder(row, :area, others, totals, threshold) {
+    if checker.has_small_remainder(row, :area, threshold) {
       findings.add(:small_remainder(Place { table, at }, :area, other_table))
     }
   }
