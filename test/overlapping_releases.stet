@@ -1,0 +1,103 @@
+// Rex sends the releases of large tables at once, while Bo goes on uploading.
+import exec
+import json { Json }
+import tasks
+import web
+import ./server { admit, header, start, upload }
+
+data File is Json { findings_alone: Int? }
+data FileList is Json { files: List<File> }
+data OwnFile is Json { status: Text }
+data Refusal is Json { error: Text }
+data Board { ann: web.Client, bo: web.Client, rex: web.Client }
+
+// Every age range of the area R, with 1,000 people for each year.
+fn every_range() -> Text {
+  var text: Text = header
+  for from in 0..=120 {
+    for to in from..=120 { text += "R,{from},{to},{1_000 * (to - from + 1)}\n" }
+  }
+
+  text
+}
+
+fn Board.upload_counted(self, tables: [Text]) -> List<Text> {
+  ids = tables.map(table => upload(@ann, table))
+  for _ in 0..600 {
+    queue = @rex.get_json<FileList>("/reviews?limit=1000").files
+    if queue.all(file => file.findings_alone is not none) { return ids }
+    _ = tasks.sleep(100ms)
+  }
+
+  panic("a file wasn't counted")
+}
+
+// Returns the status, and the error's code if there is one.
+fn post(client: web.Client, path: Url, body: web.Body) -> Text {
+  :response(reply) = client.send(path, web.Request { method: "POST", body }) else return "no reply"
+  if reply.status < 400 { return "{reply.status}" }
+  "{reply.status} {json.try_decode<Refusal>(reply.body.utf8_lossy())?.error else "with no code"}"
+}
+
+fn Board.release(self, id: Str) -> Text { post(@rex, "/reviews/{id}/release", :json("\{}")) }
+
+// Bo uploads one row every 50 ms until he's canceled. Even once he has 100 files waiting, each
+// upload takes its turn at the store.
+fn Board.slowest_upload(self) -> Duration {
+  var slowest = 0s, sent = 0
+  while not tasks.is_canceled() {
+    started = Clock.monotonic()
+    answer =
+      tasks.uncanceled(90s, () => post(@bo, "/files", :bytes("text/csv", "{header}B,0,1,30".bytes)))
+    slowest = max(slowest, Clock.monotonic() - started)
+    if answer != if sent < 100 { "201" } else { "409 too_many_waiting" } {
+      panic("Bo got {answer}")
+    }
+
+    sent += 1
+    _ = tasks.sleep(50ms)
+  }
+
+  slowest
+}
+
+fn with_board<R: Owned, E>(scene: fn(Board) -> R fails E) -> R {
+  server = start("chair", folder: "data{Random.below(1 << 62)}")
+  (ann, bo, rex) = (admit("ann", "researcher"), admit("bo", "researcher"), admit("rex", "reviewer"))
+  outcome = scene(Board { ann, bo, rex })
+  if exec.stop(server, :term, 10s) is not :exited(0) { panic("the server didn't stop cleanly") }
+  outcome
+}
+
+// Releases the tables at once, and returns how long Bo's slowest upload took.
+fn Board.race(self, tables: [Text], expected: List<Text>) -> Duration {
+  ids = @upload_counted(tables)
+  (slowest, answers) = tasks.race(() => @slowest_upload(), () => tasks.map(ids, id => @release(id)))
+  if answers.sorted() != expected { panic("the releases got {answers}") }
+  for at, id in ids {
+    status = @ann.get_json<OwnFile>("/files/{id}").status
+    if status != if answers[at] == "204" { "released" } else { "waiting" } {
+      panic("a file that got {answers[at]} is {status}")
+    }
+  }
+
+  slowest
+}
+
+// A busy machine can hold Bo up in any one try, but a check would in all three.
+fn check_race(tables: [Text], expected: List<Text>) {
+  var times = List<Duration>()
+  for _ in 0..3 {
+    slowest = with_board(board => board.race(tables, expected))
+    if slowest < 250ms { return }
+    times.push(slowest)
+  }
+
+  panic("Bo's slowest uploads took {times}")
+}
+
+fn main() {
+  table = every_range()
+  check_race([table, table], ["204", "204"])
+  check_race(["{table}X,0,15,250\n", "{table}X,0,16,253\n"], ["204", "409 reason_required"])
+}
