@@ -29,6 +29,11 @@ claim never uses Screening.new except [
 // file against a release, so only a reviewer may set it off.
 claim never uses Screening.catch_up except [reviews.show, reviews.release]
 
+// Every writer waits for a change to the store, so a check runs only in a read or in the count's
+// job, neither of which can be part of one.
+claim before Screening.new(_) inside saved_state.Database.read, upload_check.count { true }
+claim before Screening.catch_up(_) inside saved_state.Database.read { true }
+
 // A role changes only by the chair's request, or by a handover.
 claim never uses members.set_role except [board.set_role, board.add_chair_from_env]
 
