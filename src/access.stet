@@ -149,3 +149,19 @@ pub fn State.review(self, by: Reviewer, id: Str, skip: Size = 0, limit: Size = 0
   screening.catch_up(earlier.map(release => release.rows))
   Review { id, file, screening, table_ids: [Text(id)] + earlier.map(release => release.file_id) }
 }
+
+// Checks a waiting file against the releases that have been saved since `review` was made.
+pub fn State.caught_up(self, review: Review) -> Review {
+  claim result.id == review.id and result.file == review.file
+  claim result.screening.threshold == review.screening.threshold
+    and result.screening.checks == review.screening.checks
+  claim if @files.row(review.id)?.status() == :waiting {
+    result.screening.releases == @history() and result.table_ids[1..] == @history_ids()
+  }
+
+  if @files.get(review.id)?.status() != :waiting { return review }
+  releases = @releases.all().values()
+  var screening = copy review.screening
+  screening.catch_up(releases.map(release => release.rows))
+  Review { ..review, screening, table_ids: [review.id] + releases.map(release => release.file_id) }
+}

@@ -2,6 +2,7 @@
 // NOTES.md lists the rules that must always hold, and README.md says how each is checked.
 
 import cores
+import semaphore
 import settings
 import system
 import server/auth
@@ -12,7 +13,7 @@ import server/saved_state
 import ./accounts
 import ./board
 import ./files
-import ./reviews
+import ./reviews { ReleaseTurn }
 import ./roles { Role }
 import ./screening { Screening }
 import ./state { database }
@@ -61,7 +62,7 @@ fn main() {
 
   // Check the settings first, since opening the data may upgrade it, and that can't be undone.
   http_config.validate(host)
-  with saved_state.Store = database.open() {
+  with saved_state.Store = database.open(), ReleaseTurn = semaphore.Semaphore.new(1) {
     board.add_chair_from_env()
     cores.each(config.core_count(port), _ => {
       http.serve(

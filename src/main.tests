@@ -799,6 +799,18 @@ test "when two files that clash are released at once, only one leaves" {
   })
 }
 
+test "unflagged files that are released at once all leave, and count against later ones" {
+  with_server(() => {
+    (ann, rex) = (researcher("ann"), reviewer("rex"))
+    ids = ["A,0,15,50", "A,0,16,70", "A,0,17,90"].map(rows => submit(ann, rows))
+    replies = simulate(only: [], () => tasks.map(ids, id => release(rex, id)))
+    expect replies.all(reply => reply.status() == 204)
+    expect rex.get("/reviews/{submit(ann, "A,0,18,53\nA,0,18,73\nA,0,18,93")}")
+        .int_at("summary.findings")
+      == 3
+  })
+}
+
 test "when a file is released and refused at once, the answer that succeeded stands" {
   with_server(() => {
     (ann, rex, sue) = (researcher("ann"), reviewer("rex"), reviewer("sue"))

@@ -1,5 +1,8 @@
 // The reviewer's routes.
+import error
 import json { Json }
+import semaphore
+import tasks
 import server/http { Request, Response }
 import server/members { Members }
 import server/verbs { Verbs }
@@ -108,10 +111,25 @@ fn refuse(by: Reviewer, request: Request, id: Str, refusal: Refusal) -> Response
 // An unflagged file needs neither field. `seen` is the summary that came with the evidence.
 data Approval is Json { reason: NewReason?, seen: Summary? }
 
+// A release holds this from its last check until it's saved, so that no other comes in between.
+pub locked port ReleaseTurn = semaphore.Semaphore
+
+// While a release waits for its turn, it keeps up with those that go first.
+const keep_up_every = 100ms
+
 fn release(by: Reviewer, request: Request, id: Str, approval: Approval) -> Response {
-  review = database.read(request, state => state.review(by, id))
-  database.write(request, by.caller, (state, tx) => {
-    state.release(tx, review, approval.reason, approval.seen)
-    http.empty(204)
-  })
+  var review = database.read(request, state => state.review(by, id))
+  loop {
+    return semaphore.with_permit(ReleaseTurn, keep_up_every, () => {
+      latest = database.read(request, state => state.caught_up(review))
+      database.write(request, by.caller, (state, tx) => {
+        state.release(tx, latest, approval.reason, approval.seen)
+        http.empty(204)
+      })
+    }) catch tasks.CancelReason(_) {
+      if tasks.is_canceled() { fail error.unavailable() }
+      review = database.read(request, state => state.caught_up(review))
+      continue
+    }
+  }
 }

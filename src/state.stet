@@ -336,8 +336,8 @@ pub fn State.refuse(edit self, tx: Tx, id: Str, reason: NewReason) {
   @files.put(id, File { ..file, decision: @decision(tx, :refused, reason) })
 }
 
-// `review` was made just before this change, since the checks can take too long to run while other
-// writers wait. They're finished here, against any release that has been saved in between.
+// `review` was made just before this change, since no check may run while other writers wait. It's
+// refused if the threshold or the releases have changed in between.
 // `seen` is the evidence that the reviewer gave `reason` for.
 pub fn State.release(edit self, tx: Tx, review: Review, reason: NewReason?, seen: Summary?) {
   spec rows = review.screening.rows
@@ -375,16 +375,18 @@ pub fn State.release(edit self, tx: Tx, review: Review, reason: NewReason?, seen
       and waiting.decision is none
       and waiting.owner != tx.user_id
       and review.screening.threshold == @threshold
+      and review.screening.releases == (old self).history()
       and not is_flagged {
     succeeds
   }
 
   file = @file_to_decide(tx, review.id)
   if file.text != review.file.text { panic("a file is never edited") }
-  var screening = copy review.screening
+  screening = review.screening
   if screening.checks != :with_remainders { panic("a waiting file gets every check") }
-  if screening.threshold != @threshold { fail evidence_changed() }
-  screening.catch_up(@released_tables())
+  if screening.threshold != @threshold or screening.releases != @released_tables() {
+    fail evidence_changed()
+  }
 
   if screening.is_flagged() {
     if reason is none {

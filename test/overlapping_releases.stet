@@ -96,8 +96,34 @@ fn check_race(tables: [Text], expected: List<Text>) {
   panic("Bo's slowest uploads took {times}")
 }
 
+// A large file is released while small ones follow each other without a pause.
+fn Board.check_not_starved(self, table: Str) {
+  id = upload(@ann, table)
+  var sent = 0
+  (_, answer) = tasks.race(
+    () => while not tasks.is_canceled() {
+      small = tasks.uncanceled(
+        90s,
+        () => @release(upload(@bo, "{header}R,0,{sent % 120},0")),
+      ) catch _ {
+        "no file"
+      }
+
+      if small != "204" { panic("a small file got {small}") }
+      sent += 1
+    },
+    () => @release(id),
+  )
+
+  if answer != "204" {
+    panic("the large file got {answer}, among {sent} small ones")
+  }
+}
+
 fn main() {
   table = every_range()
   check_race([table, table], ["204", "204"])
   check_race(["{table}X,0,15,250\n", "{table}X,0,16,253\n"], ["204", "409 reason_required"])
+  check_race(List.filled(6, table), List.filled(6, Text("204")))
+  with_board(board => board.check_not_starved(table))
 }
