@@ -5,6 +5,7 @@ part privacy
 import error
 import json { Json }
 import server/http { Created, Reply, Request, Response }
+import server/saved_state
 import server/verbs { Verbs }
 import ./count_table
 import ./paging { Paging }
@@ -15,6 +16,10 @@ import ./upload_check
 const max_file_bytes = 1 << 20
 
 pub fn add_routes(edit router: http.Router<Text>) {
+  // These queue for the helper threads, which the checks may be using.
+  claim never uses Request.compute
+  claim never uses saved_state.Database.read
+
   router.read("GET /files", list)
   router.read("GET /files/:id", show)
   router.read("GET /files/:id/download", download)
