@@ -4,6 +4,7 @@ part privacy
 
 import error
 import json { Json }
+import tasks
 import server/http { Created, Reply, Request, Response }
 import server/saved_state
 import server/verbs { Verbs }
@@ -26,6 +27,13 @@ pub fn add_routes(edit router: http.Router<Text>) {
   router.with(http.Options { max_body: max_file_bytes, time_limit: 60s }, group => {
     group.write("POST /files", upload)
   })
+}
+
+// Runs long work in time slices, so that it waits for no helper thread, and holds nobody up.
+fn on_this_core<R: Copy + Owned>(work: concurrent fn() -> R fails error.Error) -> R {
+  tasks.isolated_yielding(tasks.Limits {}, forever, work) catch tasks.StopReport(report) {
+    fail error.unavailable("the work was stopped: {report.reason}")
+  }
 }
 
 data FileView is Json {
@@ -55,7 +63,7 @@ data Named is http.Query { name: FileName = "table.csv" }
 fn upload(by: Researcher, request: Request, named: Named, body: http.Body) -> Response {
   text: Text =
     body.bytes.utf8() else fail error.bad_request("the file isn't UTF-8", code: "bad_table")
-  _ = request.compute(() => count_table.parse(text).size)  // This refuses a bad table.
+  _ = on_this_core(() => count_table.parse(text).size)  // This refuses a bad table.
   database.write(request, by.caller, (state, tx) => {
     added = state.add_file(edit tx, named.name, Frozen.of(text))
     upload_check.schedule(edit tx, added)
@@ -65,8 +73,9 @@ fn upload(by: Researcher, request: Request, named: Named, body: http.Body) -> Re
 
 data FileList is Json { files: List<FileView>, next: Text? }
 
-fn list(by: Researcher, request: Request, paging: Paging) -> FileList {
-  database.read(request, state => {
+fn list(by: Researcher, paging: Paging) -> FileList {
+  state = database.state()
+  on_this_core(() => {
     page = state.own_files(by, paging)
     files = page.items.map(((id, file)) => file_view(id, file, state.own_same_as(by, id)))
     FileList { files, next: page.next }
