@@ -881,6 +881,22 @@ test "whatever fails, an upload that was saved has its findings counted" {
   })
 }
 
+// These faults stop the server at nearly every write.
+test "an upload has its findings counted, however many tries are cut short by a restart" {
+  with_server(() => {
+    (ann, rex) = (researcher("ann"), reviewer("rex"))
+    client = ann.with_header("idempotency-key", "k")
+    faults = "random_fault(step, 1), random_fault(step, 2), random_fault(step, 3), "
+      + "order(4083029824), dice(752322)"
+    _ = simulate(replay: faults, () => {
+      _ = upload(client, "A,0,,7")
+      wait(1s)
+    })
+
+    expect findings_alone(rex, submit(client, "A,0,,7")) == 1
+  })
+}
+
 // ## Handing over
 
 fn start_with_chair(name: Str) {
