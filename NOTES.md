@@ -55,7 +55,7 @@
   the statuses of the file and of its `same_as` are as they were then.
 - A reviewer's `same_as` may name a file of their own, though they can't review that one.
 - A file has no `findings_alone` until it's been counted, just after its upload. It never gets one if
-  it's decided first, or if three tries each pass 60 s or meet a restart.
+  it's decided first, or if its tries keep failing for two minutes, as when each passes 60 s.
 - A researcher isn't told whether a file is flagged, but does see the reason for a decision, so a
   reviewer shouldn't quote a small count in it.
 - A reason has at most 4,000 characters, and at least one letter that shows, in any script, even if

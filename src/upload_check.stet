@@ -17,12 +17,13 @@ Uploads is jobs.Queue {
 }
 
 // Researchers take turns, so one's slow files don't hold up another's. A check gets as long as a
-// reviewer's request does, and one that's too slow for that will be too slow again.
+// reviewer's request does, and one that's too slow for that will be too slow again. The limit
+// is a time, since a number of tries would count those that a restart cuts short.
 const options = jobs.Options {
   max_concurrent: 4,
   max_concurrent_per_owner: 1,
   limits: tasks.Limits { cpu: :total(60s) },
-  give_up: :after_tries(3),
+  give_up: :after(2m),
 }
 
 // Call this in the change that adds the file.
