@@ -3,44 +3,19 @@ import json
 import tasks
 import server/access_test { Customer }
 import server/request_search
-import server/scenarios {
-  Reply, TestClient, anonymous, as_user, becomes_true, kill, power_loss, start, wait,
-}
+import server/scenarios { Reply, TestClient, anonymous, as_user, kill, power_loss, start, wait }
 import server/two_worlds
 import ./remainders { Axis }
 import ./rows { Row }
 import ./samples { Sample, family_of, model_left, model_remainder, model_reveals, rows_of }
+import ./scenes/helpers {
+  Desk, Evidence, Fate, access_of, admit, change_password, csv_of, decide, error_of, evidence_shown,
+  explained_by, findings_alone, id_of, log_in, refuse, release, researcher, reviewer, roster,
+  send_login, set_role, set_threshold, start_with_chair, submit, upload, with_desk, with_reason,
+  with_server,
+}
 
 with scenarios
-
-fn with_server(scenario: fn()) {
-  scenarios.run(main, settings: ["CHAIR_NAME=chair", "CHAIR_PASSWORD=chair password"], scenario)
-}
-
-fn send_login(path: Str, name: Str) -> Reply {
-  anonymous().post(path, "name={name}&password={name}+password", :form)
-}
-
-fn log_in(name: Str) -> TestClient { as_user(name).with_login(send_login("/login", name)) }
-
-fn set_role(client: TestClient, id: Str, role: Role) -> Reply {
-  client.put("/members/{id}/role", json.object().put("role", role.name).finish())
-}
-
-// Returns a new member's client and id.
-fn admit(name: Str, role: Role) -> (TestClient, Text) {
-  joined = send_login("/join", name)
-  id = joined.text_at("id")
-  expect set_role(log_in("chair"), id, role).status() == 204
-  (as_user(name).with_login(joined), id)
-}
-
-fn researcher(name: Str) -> TestClient { admit(name, :researcher).0 }
-fn reviewer(name: Str) -> TestClient { admit(name, :reviewer).0 }
-
-fn csv_of(rows: Str) -> Text { "areas,age_from,age_to,count\n{rows}\n" }
-
-fn upload(client: TestClient, rows: Str) -> Reply { client.post("/files", csv_of(rows), :text) }
 
 // ## Roles
 
@@ -64,10 +39,6 @@ test "only the chair sees members and gives roles, and can't add a chair" {
     expect set_role(log_in("chair"), id, :chair).status() == 400
     expect set_role(log_in("chair"), "nobody", :reviewer).status() == 404
   })
-}
-
-fn set_threshold(client: TestClient, threshold: Int) -> Reply {
-  client.put("/threshold", json.object().put("threshold", threshold).finish())
 }
 
 test "the threshold is 10 until the chair changes it, and can't be turned off" {
@@ -97,14 +68,14 @@ test "an upload needs an account, a plain name and text" {
   with_server(() => {
     ann = researcher("ann")
     expect upload(anonymous(), "A,0,15,40").status() == 401
-    expect ann.post("/files?name=a%2Fb", csv_of("A,0,15,40"), :text).status() == 400
+    expect upload(ann, "A,0,15,40", "a%2Fb").status() == 400
     expect ann.call_with_bytes("POST", "/files", [0xff]).status() == 400
   })
 }
 
 test "a file that isn't a count table is refused, with the line at fault" {
   with_server(() => {
-    refused = upload(researcher("ann"), "A,0,15,40\nA,16,,few")
+    refused = upload(researcher("ann"), "A,0,15,40 / A,16,,few")
     expect refused.status() == 400 and refused.text_at("error") == "bad_table"
     expect refused.text_at("message") == "line 3: count must be a whole number from 0"
   })
@@ -120,17 +91,9 @@ test "a file may have 1 MiB" {
 
 // ## The evidence
 
-fn submit(client: TestClient, rows: Str) -> Text { upload(client, rows).text_at("id") }
-
-// Waits until the file's findings have been counted.
-fn findings_alone(client: TestClient, id: Str) -> Int {
-  expect becomes_true(15m, () => client.get("/reviews/{id}").contains("findings_alone"))
-  client.get("/reviews/{id}").int_at("file.findings_alone")
-}
-
 test "a reviewer sees each finding with its rows, and the file itself" {
   with_server(() => {
-    rows = "A,0,15,50\nb;a,0,15,53\nC,85,,9"
+    rows = "A,0,15,50 / b;a,0,15,53 / C,85,,9"
     (id, rex) = (submit(researcher("ann"), rows), reviewer("rex"))
     review = rex.get("/reviews/{id}")
     expect review.text_at("file.researcher") == "ann" and findings_alone(rex, id) == 2
@@ -147,7 +110,7 @@ test "a reviewer sees each finding with its rows, and the file itself" {
 
 test "the evidence comes a page at a time, and follows the threshold" {
   with_server(() => {
-    (id, rex) = (submit(researcher("ann"), "A,0,,1\nB,0,,2\nC,0,,3"), reviewer("rex"))
+    (id, rex) = (submit(researcher("ann"), "A,0,,1 / B,0,,2 / C,0,,3"), reviewer("rex"))
     first = rex.get("/reviews/{id}?limit=2")
     expect first.int_at("findings.size") == 2 and first.int_at("summary.findings") == 3
     last = rex.get("/reviews/{id}?limit=2&from={first.int_at("next")}")
@@ -161,8 +124,8 @@ test "the evidence comes a page at a time, and follows the threshold" {
 test "a page of very wide rows ends early, and the next one goes on from there" {
   with_server(() => {
     codes = List.filled_by(10_000, i => "{i.zero_pad(60)}")
-    inner = codes[..6].map(code => "{code},0,,50").join("\n")
-    (id, rex) = (submit(researcher("ann"), "{codes.join(";")},0,,53\n{inner}"), reviewer("rex"))
+    inner = codes[..6].map(code => "{code},0,,50").join(" / ")
+    (id, rex) = (submit(researcher("ann"), "{codes.join(";")},0,,53 / {inner}"), reviewer("rex"))
     first = rex.get("/reviews/{id}")
     expect first.int_at("findings.size") == 4 and first.int_at("next") == 4
     expect rex.get("/reviews/{id}?from=4").int_at("findings.size") == 2
@@ -171,7 +134,7 @@ test "a page of very wide rows ends early, and the next one goes on from there" 
 
 test "a reviewer sees a remainder with its total, its parts and whom they leave" {
   with_server(() => {
-    id = submit(researcher("ann"), "A,0,49,300\nA,50,94,200\nA,0,,503")
+    id = submit(researcher("ann"), "A,0,49,300 / A,50,94,200 / A,0,,503")
     expect reviewer("rex").get("/reviews/{id}").json_at("findings").replace(id, "ID")
       == `[{"kind":"small_remainder","people":3,"by":"age",`
         + `"total":{"file":"ID","line":4,"areas":["A"],"age_from":0,"age_to":120,"count":503},`
@@ -184,8 +147,8 @@ test "a reviewer sees a remainder with its total, its parts and whom they leave"
 test "a page of remainders with many parts ends early, and splits none of them" {
   with_server(() => {
     codes = List.filled_by(5_000, i => "{i.zero_pad(4)}")
-    totals = "{codes.join(";")},0,,250003\n".repeat(6)
-    id = submit(researcher("ann"), totals + codes.map(code => "{code},0,,50").join("\n"))
+    totals = "{codes.join(";")},0,,250003 / ".repeat(6)
+    id = submit(researcher("ann"), totals + codes.map(code => "{code},0,,50").join(" / "))
     rex = reviewer("rex")
     (first, rest) = (rex.get("/reviews/{id}"), rex.get("/reviews/{id}?from=4"))
     expect first.int_at("findings.size") == 4 and first.int_at("next") == 4
@@ -206,10 +169,6 @@ test "nobody sees the evidence on their own file, and a researcher sees none" {
 }
 
 // ## Refusing
-
-fn refuse(client: TestClient, id: Str, reason: Str = "Too fine.") -> Reply {
-  client.post("/reviews/{id}/refuse", json.object().put("reason", reason).finish())
-}
 
 test "a refusal is final, and is recorded with its reason and its evidence" {
   with_server(() => {
@@ -238,19 +197,10 @@ test "only another reviewer can refuse a file" {
 
 // ## Releasing
 
-fn release(client: TestClient, id: Str, body: Str = "\{}") -> Reply {
-  client.post("/reviews/{id}/release", body)
-}
-
-// The body of a release that gives a reason for the file's evidence as it is now.
-fn with_reason(client: TestClient, id: Str) -> Text {
-  `{"reason":"Agreed by the board.","seen":` + client.get("/reviews/{id}").json_at("summary") + "}"
-}
-
 test "an unflagged file is released once, by another reviewer" {
   with_server(() => {
     (rex, sue) = (reviewer("rex"), reviewer("sue"))
-    id = submit(rex, "A,0,15,50\nA,0,16,60")
+    id = submit(rex, "A,0,15,50 / A,0,16,60")
     expect release(rex, id).text_at("error") == "own_file"
     expect release(researcher("ann"), id).status() == 403
     expect release(sue, id).status() == 204
@@ -308,7 +258,7 @@ test "the count after an upload covers the file alone, and only reviewers see it
   with_server(() => {
     (ann, rex) = (researcher("ann"), reviewer("rex"))
     expect release(rex, submit(researcher("bo"), "S,0,15,5"), explained_by("Fine.")).status() == 204
-    for alone, rows in ["S,0,16,12", "S,0,16,12\nT,0,15,4"] {
+    for alone, rows in ["S,0,16,12", "S,0,16,12 / T,0,15,4"] {
       uploaded = upload(ann, rows)
       id = uploaded.text_at("id")
       expect findings_alone(rex, id) == alone
@@ -329,7 +279,7 @@ test "the count after an upload covers the file alone, and only reviewers see it
 test "a reason doesn't cover findings that came after it was written" {
   with_server(() => {
     (ann, rex) = (researcher("ann"), reviewer("rex"))
-    id = submit(ann, "Z,0,,7\nA,0,15,50")
+    id = submit(ann, "Z,0,,7 / A,0,15,50")
     stale = with_reason(rex, id)
     expect release(rex, submit(ann, "A,0,16,51")).status() == 204
     expect release(rex, id, stale).text_at("error") == "evidence_changed"
@@ -339,12 +289,6 @@ test "a reason doesn't cover findings that came after it was written" {
     expect release(rex, id, stale).text_at("error") == "evidence_changed"
     expect release(rex, id, with_reason(rex, id)).status() == 204
   })
-}
-
-// The body of a release for a file that has one finding.
-fn explained_by(reason: Str) -> Text {
-  seen = json.object().put("threshold", 10).put("findings", 1)
-  json.object().put("reason", reason).object("seen", seen).finish()
 }
 
 test "a reason needs a letter that shows, in any script" {
@@ -369,21 +313,15 @@ test "a reason needs a letter that shows, in any script" {
 
 // ## Remainders
 
-// Ann uploads files, and Rex reviews them.
-data Desk { ann: TestClient, rex: TestClient }
-
-// ` / ` stands between the rows.
-fn Desk.submit(self, rows: Str) -> Text { submit(@ann, rows.replace(" / ", "\n")) }
-
 // Leaves the file's own id out of its places, so that line 4 is `:4`.
 fn Desk.findings(self, id: Str) -> List<Text> {
   evidence_shown(@rex, id).findings.map(finding => finding.replace(id, ""))
 }
 
-fn Desk.check(self, rows: Str) -> List<Text> { @findings(@submit(rows)) }
+fn Desk.check(self, rows: Str) -> List<Text> { @findings(submit(@ann, rows)) }
 
 fn Desk.let_out(self, rows: Str) -> Text {
-  id = @submit(rows)
+  id = submit(@ann, rows)
   expect release(@rex, id).status() == 204
   id
 }
@@ -395,7 +333,7 @@ fn left(areas: Str, ages: Str) -> Text {
 const bands = "A,0,49,300 / A,50,94,200"
 
 fn check_one_total(desk: Desk) -> Text {
-  id = desk.submit("{bands} / A,0,,503")
+  id = submit(desk.ann, "{bands} / A,0,,503")
   expect desk.findings(id) == ["3 by age: :4 less :2 :3 {left("A", "[95,120]")}"]
   expect findings_alone(desk.rex, id) == 1
   expect error_of(release(desk.rex, id)) == "reason_required"
@@ -438,7 +376,7 @@ fn check_with_releases(desk: Desk) {
 }
 
 fn check_waiting_files(desk: Desk, flagged: Str) {
-  (parts, total) = (desk.submit("H,0,49,300 / H,50,94,200"), desk.submit("H,0,,503"))
+  (parts, total) = (submit(desk.ann, "H,0,49,300 / H,50,94,200"), submit(desk.ann, "H,0,,503"))
   expect desk.findings(parts) == [] and desk.findings(total) == []
   stale = with_reason(desk.rex, total)
   expect release(desk.rex, parts).status() == 204
@@ -461,8 +399,7 @@ fn check_copy_of_release(desk: Desk, id: Str) {
 }
 
 test "a total is flagged if its parts leave a small group, alone or with one release" {
-  with_server(() => {
-    desk = Desk { ann: researcher("ann"), rex: reviewer("rex") }
+  with_desk(desk => {
     flagged = check_one_total(desk)
     check_both_ways(desk)
     check_overlaps(desk)
@@ -475,14 +412,14 @@ test "a total is flagged if its parts leave a small group, alone or with one rel
 test "when a total and its parts are released at once, only one file leaves" {
   with_server(() => {
     (ann, reviewers) = (researcher("ann"), [reviewer("rex"), reviewer("sue")])
-    ids = [submit(ann, "A,0,49,300\nA,50,94,200"), submit(ann, "A,0,,503")]
+    ids = [submit(ann, "A,0,49,300 / A,50,94,200"), submit(ann, "A,0,,503")]
     replies = simulate(only: [], () => tasks.map_index(2, i => release(reviewers[i], ids[i])))
     expect replies.map(reply => error_of(reply)).sorted() == ["", "reason_required"]
   })
 }
 
 test "no researcher can tell whether a waiting file has a remainder" {
-  check_flag_is_hidden("A,0,49,300\nA,50,94,200\nA,0,,503", "A,0,49,300\nA,50,94,200\nA,0,,523")
+  check_flag_is_hidden("A,0,49,300 / A,50,94,200 / A,0,,503", "A,0,49,300 / A,50,94,200 / A,0,,523")
 }
 
 // ## Taking a file out
@@ -561,12 +498,6 @@ test "a researcher may have 100 files waiting" {
 
 // ## Copies
 
-fn upload_as(client: TestClient, name: Str, text: Str) -> Reply {
-  reply = client.post("/files?name={name}", text, :text)
-  expect reply.status() == 201
-  reply
-}
-
 fn hint(id: Str, name: Str, status: Str) -> Text {
   json.object().put("id", id).put("name", name).put("status", status).finish()
 }
@@ -606,17 +537,17 @@ fn Desk.hint(self, id: Str) -> Text {
   shown
 }
 
-// Uploads a file that has to get this hint on every route, and returns its id.
-fn Desk.send(self, name: Str, text: Str, expected: Str) -> Text {
-  reply = upload_as(@ann, name, text)
-  expect hint_in(reply.body) == expected and @hint(reply.text_at("id")) == expected
-  reply.text_at("id")
+// The upload has to have this hint on every route. Returns its id.
+fn Desk.check_hint(self, uploaded: Reply, expected: Str) -> Text {
+  id = id_of(uploaded)
+  expect hint_in(uploaded.body) == expected and @hint(id) == expected
+  id
 }
 
 fn check_three_copies(desk: Desk) {
-  text = csv_of("A,0,15,250")
-  one = desk.send("one.csv", text, "")
-  two = desk.send("two.csv", text, hint(one, "one.csv", "waiting"))
+  rows = "A,0,15,250"
+  one = desk.check_hint(upload(desk.ann, rows, "one.csv"), "")
+  two = desk.check_hint(upload(desk.ann, rows, "two.csv"), hint(one, "one.csv", "waiting"))
   expect two != one and desk.hint(one) == ""
 
   expect refuse(desk.rex, one).status() == 204
@@ -625,7 +556,7 @@ fn check_three_copies(desk: Desk) {
   expect release(desk.rex, two).status() == 204
   expect desk.hint(two) == hint(one, "one.csv", "refused")
 
-  three = desk.send("three.csv", text, hint(two, "two.csv", "released"))
+  three = desk.check_hint(upload(desk.ann, rows, "three.csv"), hint(two, "two.csv", "released"))
   expect desk.ann.get("/files/{three}").text_at("status") == "waiting"
   download = desk.ann.get("/files/{three}/download")
   expect download.status() == 409 and download.text_at("error") == "not_released"
@@ -633,16 +564,21 @@ fn check_three_copies(desk: Desk) {
 
 fn check_near_copies(desk: Desk) {
   first = csv_of("A,0,15,250")
-  _ = desk.send("one.csv", csv_of("a,0,15,250"), "")
-  _ = desk.send("one.csv", first.replace("\n", "\r\n"), "")
-  _ = desk.send("one.csv", first.trim_suffix("\n"), "")
-  _ = desk.send("one.csv", csv_of("A,0,15,260"), "")
+  near: List<Text> = [
+    csv_of("a,0,15,250"),
+    first.replace("\n", "\r\n"),
+    first.trim_suffix("\n"),
+    csv_of("A,0,15,260"),
+  ]
+  for text in near {
+    _ = desk.check_hint(desk.ann.post("/files?name=one.csv", text, :text), "")
+  }
 }
 
 fn check_flagged_copy(desk: Desk) {
-  first = desk.send("b.csv", csv_of("B,0,15,3"), "")
+  first = desk.check_hint(upload(desk.ann, "B,0,15,3", "b.csv"), "")
   expect release(desk.rex, first, with_reason(desk.rex, first)).status() == 204
-  again = desk.send("b.csv", csv_of("B,0,15,3"), hint(first, "b.csv", "released"))
+  again = desk.check_hint(upload(desk.ann, "B,0,15,3", "b.csv"), hint(first, "b.csv", "released"))
   expect desk.rex.get("/reviews/{again}").json_at("summary") == `{"threshold":10,"findings":1}`
   refused = release(desk.rex, again)
   expect refused.status() == 409 and refused.text_at("error") == "reason_required"
@@ -652,8 +588,7 @@ fn check_flagged_copy(desk: Desk) {
 fn check_chain(desk: Desk, replies: [Reply]) {
   var expected = ""
   for reply in replies.sorted_by(it => it.text_at("id")) {
-    expect hint_in(reply.body) == expected and desk.hint(reply.text_at("id")) == expected
-    expected = hint(reply.text_at("id"), "c.csv", "waiting")
+    expected = hint(desk.check_hint(reply, expected), "c.csv", "waiting")
   }
 }
 
@@ -664,14 +599,13 @@ fn Desk.all_hints(self) -> List<Text> {
 
 test "a copy names the latest upload before it with the same bytes, and needs its own review" {
   set_time_limit(120s)
-  with_server(() => {
-    desk = Desk { ann: researcher("ann"), rex: reviewer("rex") }
+  with_desk(desk => {
     check_three_copies(desk)
     check_near_copies(desk)
     check_flagged_copy(desk)
 
-    text = csv_of("C,0,15,40")
-    at_once = simulate(only: [], () => tasks.map_index(10, _ => upload_as(desk.ann, "c.csv", text)))
+    rows = "C,0,15,40"
+    at_once = simulate(only: [], () => tasks.map_index(10, _ => upload(desk.ann, rows, "c.csv")))
     check_chain(desk, at_once)
 
     hints = desk.all_hints()
@@ -683,18 +617,17 @@ test "a copy names the latest upload before it with the same bytes, and needs it
 
 // The scene above is too long to be run in many orders.
 test "copies that are sent at once form one chain" {
-  with_server(() => {
-    (desk, text) = (Desk { ann: researcher("ann"), rex: reviewer("rex") }, csv_of("C,0,15,40"))
-    at_once = simulate(only: [], () => tasks.map_index(3, _ => upload_as(desk.ann, "c.csv", text)))
+  with_desk(desk => {
+    rows = "C,0,15,40"
+    at_once = simulate(only: [], () => tasks.map_index(3, _ => upload(desk.ann, rows, "c.csv")))
     check_chain(desk, at_once)
   })
 }
 
 test "a reviewer is told of the latest copy, whoever sent it" {
   with_server(() => {
-    (ann, bo, rex, text) =
-      (researcher("ann"), researcher("bo"), reviewer("rex"), csv_of("A,0,15,40"))
-    ids = [ann, bo, rex, ann].map(client => upload_as(client, "t.csv", text).text_at("id"))
+    (ann, bo, rex) = (researcher("ann"), researcher("bo"), reviewer("rex"))
+    ids = [ann, bo, rex, ann].map(client => submit(client, "A,0,15,40", "t.csv"))
     expect refuse(rex, ids[0]).status() == 204
     expect board_hint(rex, ids[0]) == ""
     expect board_hint(rex, ids[1]) == hint(ids[0], "t.csv", "refused")
@@ -705,15 +638,15 @@ test "a reviewer is told of the latest copy, whoever sent it" {
 test "a researcher is told of their own latest copy, and never of someone else's" {
   with_server(() => {
     (ann, bo) = (researcher("ann"), admit("bo", each(Role.researcher, Role.reviewer)).0)
-    text = csv_of("A,0,15,3")
-    first = upload_as(ann, "first.csv", text).text_at("id")
-    guess = upload_as(bo, "guess.csv", text)
-    expect hint_in(guess.body) == "" and own_hint(bo, guess.text_at("id")) == ""
+    rows = "A,0,15,3"
+    first = submit(ann, rows, "first.csv")
+    guess = upload(bo, rows, "guess.csv")
+    expect hint_in(guess.body) == "" and own_hint(bo, id_of(guess)) == ""
 
-    again = upload_as(ann, "again.csv", text)
+    again = upload(ann, rows, "again.csv")
     expect hint_in(again.body) == hint(first, "first.csv", "waiting")
     expect refuse(reviewer("rex"), first).status() == 204
-    expect own_hint(ann, again.text_at("id")) == hint(first, "first.csv", "refused")
+    expect own_hint(ann, id_of(again)) == hint(first, "first.csv", "refused")
     expect own_hint(ann, first) == ""
   })
 }
@@ -763,11 +696,11 @@ test "the hints agree with a model that looks at every earlier upload" (steps: C
     for step in steps {
       match step {
         :send(sender, is_flagged) => {
-          (name, text) = ("{files.size}.csv", csv_of(if is_flagged { "A,0,,3" } else { "B,0,,30" }))
-          reply = upload_as(senders[sender], name, text)
+          (name, rows) = ("{files.size}.csv", if is_flagged { "A,0,,3" } else { "B,0,,30" })
+          reply = upload(senders[sender], rows, name)
           own = files.filter(file => file.sender == sender)
           expect hint_in(reply.body) == model_hint(own, is_flagged)
-          files.push(Sent { id: reply.text_at("id"), name, sender, is_flagged })
+          files.push(Sent { id: id_of(reply), name, sender, is_flagged })
         }
         :judge(slot, fate) => if slot < files.size { files[slot].judge(rex, fate) }
         :restart => {
@@ -805,7 +738,7 @@ test "unflagged files that are released at once all leave, and count against lat
     ids = ["A,0,15,50", "A,0,16,70", "A,0,17,90"].map(rows => submit(ann, rows))
     replies = simulate(only: [], () => tasks.map(ids, id => release(rex, id)))
     expect replies.all(reply => reply.status() == 204)
-    expect rex.get("/reviews/{submit(ann, "A,0,18,53\nA,0,18,73\nA,0,18,93")}")
+    expect rex.get("/reviews/{submit(ann, "A,0,18,53 / A,0,18,73 / A,0,18,93")}")
         .int_at("summary.findings")
       == 3
   })
@@ -898,20 +831,6 @@ test "an upload has its findings counted, however many tries are cut short by a 
 }
 
 // ## Handing over
-
-fn start_with_chair(name: Str) {
-  start(["CHAIR_NAME={name}", "CHAIR_PASSWORD={name} password"])
-}
-
-// Each member's name and role, in the order that they joined.
-fn roster(chair: TestClient) -> Text {
-  reply = chair.get("/members")
-  List
-    .filled_by(reply.int_at("members.size"), at => {
-      "{reply.text_at("members.{at}.name")}: {reply.text_at("members.{at}.role")}"
-    })
-    .join(", ")
-}
 
 test "a former chair has only an applicant's access, until the new chair gives them a role" {
   with_server(() => {
@@ -1047,7 +966,7 @@ fn take_step(edit board: List<ModelMember>, step: BoardStep) {
     }
     :try_login(person, secret) => {
       edit member = board.first_where(it => it.name == person.name) else return
-      reply = send_password("/login", member.name, secret.of_member(member.name))
+      reply = send_login("/login", member.name, secret.of_member(member.name))
       expect reply.status() == if secret == member.secret { 200 } else { 401 }
       if secret == member.secret { member.clients.push(as_user(member.name).with_login(reply)) }
     }
@@ -1064,18 +983,6 @@ fn ModelMember.change_password(edit self, given: Secret, wanted: Secret) {
   if reply.status() != 200 { return }
   @secret = wanted
   @ended += replace(edit @clients, [as_user(@name).with_login(reply)])
-}
-
-// The highest role whose routes let this client in, or none if its token doesn't work.
-fn access_of(client: TestClient) -> Role? {
-  match ["/threshold", "/reviews", "/members"].map(path => client.get(path).status()) {
-    [401, 401, 401] => none
-    [403, 403, 403] => Role.applicant
-    [200, 403, 403] => Role.researcher
-    [200, 200, 403] => Role.reviewer
-    [200, 200, 200] => Role.chair
-    else => panic("no role has that access")
-  }
 }
 
 test "whatever the board has been through, each token has just its member's access" (
@@ -1098,13 +1005,14 @@ test "whatever the board has been through, each token has just its member's acce
 
 // ## Passwords
 
-fn change_password(client: TestClient, old_password: Str, new_password: Str) -> Reply {
-  body = json.object().put("old_password", old_password).put("new_password", new_password)
-  client.put("/password", body.finish())
-}
-
-fn send_password(path: Str, name: Str, password: Str) -> Reply {
-  anonymous().post(path, json.object().put("name", name).put("password", password).finish())
+test "a name and a password may be sent as a form, as well as in JSON" {
+  with_server(() => {
+    form = "name=o'neil&password=a+long+password"
+    for path in ["/join", "/login"] { expect anonymous().post(path, form, :form).status() == 200 }
+    expect anonymous().post("/login", "{form}s", :form).status() == 401
+    expect anonymous().post("/join", form, :form).status() == 409
+    expect send_login("/login", "o'neil", "a long password").status() == 200
+  })
 }
 
 test "a new password ends every earlier token, and outlasts a restart" {
@@ -1123,7 +1031,7 @@ test "a new password ends every earlier token, and outlasts a restart" {
 
     start([])  // CHAIR_PASSWORD is still the old one.
     expect send_login("/login", name).status() == 401
-    expect send_password("/login", name, "a better secret").status() == 200
+    expect send_login("/login", name, "a better secret").status() == 200
   })
 }
 
@@ -1141,7 +1049,7 @@ test "an applicant may change their password, to just what they could have joine
     "ab".repeat(2_048) + "c",
   )
   var joined = 0
-  with_server(() => joined = send_password("/join", "annabelle", password).status())
+  with_server(() => joined = send_login("/join", "annabelle", password).status())
   with_server(() => {
     ann = admit("annabelle", :applicant).0
     expect change_password(ann, "annabelle password", password).status() == joined
@@ -1180,7 +1088,7 @@ test "when two changes of a password race with a login, only one change's token 
     expect replies[..2].count(reply => reply.status() == 200) == 1
     for i, reply in replies {
       is_winner = i < 2 and reply.status() == 200
-      expect (send_password("/login", "rex", "better secret {i}").status() == 200) == is_winner
+      expect (send_login("/login", "rex", "better secret {i}").status() == 200) == is_winner
       if reply.status() == 200 {
         expect (access_of(as_user("rex").with_login(reply)) is not none) == is_winner
       }
@@ -1197,7 +1105,7 @@ test "whatever fails, the earlier tokens end if and only if the password changes
 
     power_loss()
     start([])
-    is_changed = send_password("/login", "rex", "a better secret").status() == 200
+    is_changed = send_login("/login", "rex", "a better secret").status() == 200
     if reply.end is :status(200) { expect is_changed }
     expect send_login("/login", "rex").status() == if is_changed { 401 } else { 200 }
     expect change_password(rex, "rex password", "a better secret").status()
@@ -1207,7 +1115,7 @@ test "whatever fails, the earlier tokens end if and only if the password changes
 
 // ## Names
 
-fn join_as(name: Str) -> Reply { send_password("/join", name, "a better secret") }
+fn join_as(name: Str) -> Reply { send_login("/join", name, "a better secret") }
 
 test "nobody joins under a member's name in letters that look the same" {
   with_server(() => {
@@ -1266,9 +1174,6 @@ type Samples = List<Sample> where 1 <= it.size <= 3
 // looked.
 type Action = look(Slot) | approve(Slot) | explain(Slot) | reject(Slot) | set(LowThreshold) | crash
 type Actions = List<Action> where it.size <= 24
-
-// A finding is written as the file and the line of each of its rows, and whom a remainder leaves.
-data Evidence { threshold: Int, findings: List<Text> }
 
 data ModelFile {
   id: Text,
@@ -1345,41 +1250,11 @@ fn Model.decide(edit self, slot: Slot, action: Action) -> Text {
   ""
 }
 
-fn evidence_shown(client: TestClient, id: Str) -> Evidence {
-  reply = client.get("/reviews/{id}?limit=1000")
-  findings =
-    List.filled_by(reply.int_at("summary.findings"), at => finding_at(reply, "findings.{at}"))
-  Evidence { threshold: reply.int_at("summary.threshold"), findings: findings.sorted() }
-}
-
-fn finding_at(reply: Reply, path: Str) -> Text {
-  match reply.text_at("{path}.kind") {
-    "small_count" => place_at(reply, "{path}.row")
-    "small_difference" => "{place_at(reply, "{path}.outer")} less {place_at(reply, "{path}.inner")}"
-    "small_remainder" => {
-      parts = List.filled_by(
-        reply.int_at("{path}.parts.size"),
-        at => place_at(reply, "{path}.parts.{at}"),
-      )
-      "{reply.int_at("{path}.people")} by {reply.text_at("{path}.by")}: "
-        + "{place_at(reply, "{path}.total")} less {parts.join(" ")} {reply.json_at("{path}.left")}"
-    }
-    else => panic("there's no such kind of finding")
-  }
-}
-
-fn place_at(reply: Reply, path: Str) -> Text {
-  "{reply.text_at("{path}.file")}:{reply.int_at("{path}.line")}"
-}
-
-fn error_of(reply: Reply) -> Text {
-  if reply.status() == 204 { "" } else { reply.text_at("error") }
-}
-
 fn model_upload(client: TestClient, model: Model, own: List<Row>) -> ModelFile {
-  lines = own.map(row => "{row.areas.join(";")},{row.age_from},{row.age_to},{row.count}").join("\n")
-  id = submit(client, lines)
-  ModelFile { id, text: csv_of(lines), rows: own, seen: model.evidence(id, own) }
+  lines = own.map(row => "{row.areas.join(";")},{row.age_from},{row.age_to},{row.count}")
+  rows = lines.join(" / ")
+  id = submit(client, rows)
+  ModelFile { id, text: csv_of(rows), rows: own, seen: model.evidence(id, own) }
 }
 
 test "the server agrees with a model that tries every pair" (
@@ -1418,9 +1293,7 @@ fn check_against_model(tables: [List<Row>], actions: [Action]) {
         }
         :explain(slot) => {
           ModelFile { id, seen, .. } = model.files[slot]
-          summary =
-            json.object().put("threshold", seen.threshold).put("findings", seen.findings.size)
-          body = json.object().put("reason", "Agreed.").object("seen", summary).finish()
+          body = explained_by("Agreed.", seen.threshold, seen.findings.size)
           expect error_of(release(rex, id, body)) == model.decide(slot, action)
         }
         :reject(slot) => {
@@ -1457,7 +1330,7 @@ fn set_up_customer(name: Str) -> Customer {
   (owner, rex, chair) =
     (as_user(name).with_login(renewed), reviewer("reviewer{name}"), log_in("chair"))
   ids = ["A,0,15,50", "A,0,16,53", "A,0,17,7", "A,0,18,55"].map(rows => {
-    owner.post("/files?name={name}.csv", csv_of(rows.replace("A", name)), :text).text_at("id")
+    submit(owner, rows.replace("A", name), "{name}.csv")
   })
 
   _ = release(rex, ids[0])
@@ -1500,17 +1373,7 @@ fn check_flag_is_hidden(flagged: Str, unflagged: Str) {
 }
 
 test "no researcher can tell whether a waiting file is flagged" {
-  check_flag_is_hidden("A,0,15,50\nA,0,16,53", "A,0,15,50\nA,0,16,73")
-}
-
-type Fate = left_waiting | let_out | turned_down
-
-fn decide(client: TestClient, id: Str, fate: Fate) -> Reply {
-  match fate {
-    :left_waiting => client.get("/reviews/{id}")
-    :let_out => release(client, id, with_reason(client, id))
-    :turned_down => refuse(client, id)
-  }
+  check_flag_is_hidden("A,0,15,50 / A,0,16,53", "A,0,15,50 / A,0,16,73")
 }
 
 // Bo uploads files that are flagged if Ann has had "A,0,16,53" released. One meets each fate.
@@ -1528,7 +1391,7 @@ test "no researcher can tell what's in someone else's file, whatever became of i
       owner: rex,
       outsiders: [bo, anonymous()],
       () => upload(ann, "A,0,16,53"),
-      () => upload(ann, "A,0,16,73\nB,0,,4"),
+      () => upload(ann, "A,0,16,73 / B,0,,4"),
     )
     _ = decide(rex, uploaded.text_at("id"), fate)
     probe(bo, rex)
