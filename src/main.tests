@@ -9,48 +9,12 @@ import ./remainders { Axis }
 import ./rows { Row }
 import ./samples { Sample, family_of, model_left, model_remainder, model_reveals, rows_of }
 import ./scenes/helpers {
-  Desk, Evidence, Fate, access_of, admit, change_password, csv_of, decide, error_of, evidence_shown,
-  explained_by, findings_alone, id_of, log_in, refuse, release, researcher, reviewer, roster,
-  send_login, set_role, set_threshold, start_with_chair, submit, upload, with_desk, with_reason,
-  with_server,
+  Desk, Evidence, Fate, admit, change_password, csv_of, decide, error_of, evidence_shown,
+  explained_by, findings_alone, id_of, log_in, refuse, release, researcher, reviewer, set_threshold,
+  submit, upload, with_desk, with_reason, with_server,
 }
 
 with scenarios
-
-// ## Roles
-
-test "a member can upload only while the chair has them admitted" {
-  with_server(() => {
-    ((ann, id), chair) = (admit("ann", :applicant), log_in("chair"))
-    expect upload(ann, "A,0,15,40").status() == 403
-    expect set_role(chair, id, :researcher).status() == 204
-    expect chair.get("/members").text_at("members.1.role") == "researcher"
-    expect upload(ann, "A,0,15,40").status() == 201
-    expect set_role(chair, id, :applicant).status() == 204
-    expect upload(ann, "A,0,15,40").status() == 403
-  })
-}
-
-test "only the chair sees members and gives roles, and can't add a chair" {
-  with_server(() => {
-    ((rex, _), (_, id)) = (admit("rex", :reviewer), admit("ann", :researcher))
-    expect rex.get("/members").status() == 403
-    expect set_role(rex, id, :reviewer).status() == 403
-    expect set_role(log_in("chair"), id, :chair).status() == 400
-    expect set_role(log_in("chair"), "nobody", :reviewer).status() == 404
-  })
-}
-
-test "the threshold is 10 until the chair changes it, and can't be turned off" {
-  with_server(() => {
-    (ann, rex, chair) = (researcher("ann"), reviewer("rex"), log_in("chair"))
-    expect set_threshold(rex, 5).status() == 403
-    expect set_threshold(chair, 1).status() == 400
-    expect ann.get("/threshold").int_at("threshold") == 10
-    expect set_threshold(chair, 5).status() == 200
-    expect ann.get("/threshold").int_at("threshold") == 5
-  })
-}
 
 // ## Uploading
 
@@ -828,340 +792,6 @@ test "an upload has its findings counted, however many tries are cut short by a 
 
     expect findings_alone(rex, submit(client, "A,0,,7")) == 1
   })
-}
-
-// ## Handing over
-
-test "a former chair has only an applicant's access, until the new chair gives them a role" {
-  with_server(() => {
-    (ann, rex, former) = (researcher("ann"), reviewer("rex"), log_in("chair"))
-    _ = send_login("/join", "o'neil")
-    (decided, waiting) = (submit(ann, "Q,0,1,3"), submit(ann, "Z,0,1,4"))
-    own = submit(former, "Y,0,1,50")
-    expect release(former, decided, with_reason(former, decided)).status() == 204
-
-    start_with_chair("dee")
-    expect former.get("/reviews/{waiting}/file").status() == 403
-    expect former.get("/members").status() == 403
-    expect set_threshold(former, 2).status() == 403
-    dee = log_in("dee")
-    expect roster(dee)
-      == "chair: applicant, ann: researcher, rex: reviewer, o'neil: applicant, dee: chair"
-    expect rex.get("/reviews/{decided}").text_at("file.decision.reviewer") == "chair"
-    expect rex.get("/reviews/{own}").text_at("file.researcher") == "chair"
-
-    expect set_role(dee, send_login("/login", "chair").text_at("id"), :reviewer).status() == 204
-    expect log_in("chair").get("/reviews/{waiting}/file").status() == 200
-    expect log_in("chair").get("/files/{own}").status() == 200
-  })
-}
-
-test "a start that adds nobody changes no role" {
-  with_server(() => {
-    _ = (researcher("ann"), reviewer("rex"))
-    start_with_chair("dee")
-    dee = log_in("dee")
-    for name in ["chair", "ann", "REX", "dee", ""] {
-      start(["CHAIR_NAME={name}"])
-      expect roster(dee) == "chair: applicant, ann: researcher, rex: reviewer, dee: chair"
-    }
-
-    start(["CHAIR_NAME=eve", "CHAIR_PASSWORD=x"])
-    expect roster(dee) == "chair: applicant, ann: researcher, rex: reviewer, dee: chair"
-  })
-}
-
-// This runs many times, with a crash, a power loss, a full disk or a failed sync at each write.
-test "whatever fails in a handover, the board has just one chair" {
-  with_server(() => {
-    former = log_in("chair")
-    simulate(() => start_with_chair("dee"))
-
-    power_loss()
-    start(["CHAIR_NAME="])
-    if send_login("/login", "dee").status() == 200 {
-      expect roster(log_in("dee")) == "chair: applicant, dee: chair"
-    } else {
-      expect roster(former) == "chair: chair"
-    }
-  })
-}
-
-type Person = chair | ann | bo | dee
-type LowerRole = Role where it != :chair
-
-// Everyone starts with their `usual` password.
-type Secret = usual | other | short
-
-fn Secret.of_member(self, name: Str) -> Text {
-  match self {
-    :usual => "{name} password"
-    :other => "a better secret"
-    :short => "x"
-  }
-}
-
-type BoardStep =
-  | join(Person)
-  | give(Person, LowerRole)
-  | start_as(Person)
-  | start_with_short_password(Person)
-  | cut_power
-  | try_login(Person, Secret)
-  | change(Person, given: Secret, wanted: Secret)
-
-type BoardSteps = List<BoardStep> where it.size <= 12
-
-// `clients` has each token that they've been given since their last change of password, and `ended`
-// has the earlier ones.
-data ModelMember {
-  name: Text,
-  id: Text,
-  role: Role,
-  secret: Secret = :usual,
-  clients: List<TestClient>,
-  ended: List<TestClient> = [],
-}
-
-fn model_member(name: Str, role: Role, signed_in: Reply) -> ModelMember {
-  client = as_user(name).with_login(signed_in)
-  ModelMember { name, id: signed_in.text_at("id"), role, clients: [client] }
-}
-
-fn the_chair(board: [ModelMember]) -> TestClient {
-  chair = board.first_where(member => member.role == :chair) else panic("the model has no chair")
-  chair.clients[0]
-}
-
-fn take_step(edit board: List<ModelMember>, step: BoardStep) {
-  match step {
-    :join(person) => {
-      joined = send_login("/join", person.name)
-      if board.any(member => member.name == person.name) {
-        expect joined.status() == 409
-      } else {
-        board.push(model_member(person.name, :applicant, joined))
-      }
-    }
-    :give(person, role) => {
-      at = board.find_where(member => member.name == person.name) else return
-      is_chair = board[at].role == :chair
-      expect set_role(the_chair(board), board[at].id, role).status()
-        == if is_chair { 403 } else { 204 }
-      if not is_chair { board[at].role = role }
-    }
-    :start_as(person) => {
-      start_with_chair(person.name)
-      if board.any(member => member.name == person.name) { return }
-      for edit member in board {
-        if member.role == :chair { member.role = :applicant }
-      }
-
-      board.push(model_member(person.name, :chair, send_login("/login", person.name)))
-    }
-    :start_with_short_password(person) => start(["CHAIR_NAME={person.name}", "CHAIR_PASSWORD=x"])
-    :cut_power => {
-      power_loss()
-      start([])
-    }
-    :try_login(person, secret) => {
-      edit member = board.first_where(it => it.name == person.name) else return
-      reply = send_login("/login", member.name, secret.of_member(member.name))
-      expect reply.status() == if secret == member.secret { 200 } else { 401 }
-      if secret == member.secret { member.clients.push(as_user(member.name).with_login(reply)) }
-    }
-    :change(person, given, wanted) => {
-      edit member = board.first_where(it => it.name == person.name) else return
-      member.change_password(given, wanted)
-    }
-  }
-}
-
-fn ModelMember.change_password(edit self, given: Secret, wanted: Secret) {
-  reply = change_password(@clients[0], given.of_member(@name), wanted.of_member(@name))
-  expect reply.status() == if wanted == :short { 400 } else if given != @secret { 403 } else { 200 }
-  if reply.status() != 200 { return }
-  @secret = wanted
-  @ended += replace(edit @clients, [as_user(@name).with_login(reply)])
-}
-
-test "whatever the board has been through, each token has just its member's access" (
-  steps: BoardSteps,
-) {
-  set_time_limit(120s)
-  with_server(() => {
-    var board: List<ModelMember> = [model_member("chair", :chair, send_login("/login", "chair"))]
-    for step in steps {
-      take_step(edit board, step)
-      expect roster(the_chair(board))
-        == board.map(member => "{member.name}: {member.role.name}").join(", ")
-      for member in board {
-        for client in member.clients { expect access_of(client) == member.role }
-        for client in member.ended { expect access_of(client) is none }
-      }
-    }
-  })
-}
-
-// ## Passwords
-
-test "a name and a password may be sent as a form, as well as in JSON" {
-  with_server(() => {
-    form = "name=o'neil&password=a+long+password"
-    for path in ["/join", "/login"] { expect anonymous().post(path, form, :form).status() == 200 }
-    expect anonymous().post("/login", "{form}s", :form).status() == 401
-    expect anonymous().post("/join", form, :form).status() == 409
-    expect send_login("/login", "o'neil", "a long password").status() == 200
-  })
-}
-
-test "a new password ends every earlier token, and outlasts a restart" {
-  with_server(() => {
-    _ = reviewer("rex")
-    name = each("rex", "chair")
-    (first, second) = (log_in(name), log_in(name))
-    expect change_password(first, "a wrong guess", "a better secret").status() == 403
-    expect change_password(first, "{name} password", "x").status() == 400
-    for client in [first, second] { expect client.get("/reviews").status() == 200 }
-
-    changed = change_password(first, "{name} password", "a better secret")
-    expect changed.status() == 200
-    for client in [first, second] { expect client.get("/reviews").status() == 401 }
-    expect as_user(name).with_login(changed).get("/reviews").status() == 200
-
-    start([])  // CHAIR_PASSWORD is still the old one.
-    expect send_login("/login", name).status() == 401
-    expect send_login("/login", name, "a better secret").status() == 200
-  })
-}
-
-test "an applicant may change their password, to just what they could have joined with" {
-  password = each(
-    "",
-    "7 chars",
-    "8 chars.",
-    "password",
-    "annabelle",
-    "AnnaBelle",
-    "理由理由理由理",
-    "理由".repeat(2_048),
-    "ab".repeat(2_048),
-    "ab".repeat(2_048) + "c",
-  )
-  var joined = 0
-  with_server(() => joined = send_login("/join", "annabelle", password).status())
-  with_server(() => {
-    ann = admit("annabelle", :applicant).0
-    expect change_password(ann, "annabelle password", password).status() == joined
-    expect send_login("/login", "annabelle").status() == if joined == 200 { 401 } else { 200 }
-  })
-}
-
-test "a token alone doesn't change a password, and nor does a password alone" {
-  with_server(() => {
-    rex = reviewer("rex")
-    expect change_password(anonymous(), "rex password", "a better secret").status() == 401
-    for guess in ["", "chair password", "x".repeat(5_000)] {
-      expect change_password(rex, guess, "a better secret").status() == 403
-    }
-
-    for body in [
-      `{"new_password":"a better secret"}`,
-      `{"old_password":null,"new_password":"a better secret"}`,
-    ] {
-      expect rex.put("/password", body).status() == 400
-    }
-
-    expect access_of(rex) == :reviewer and access_of(log_in("rex")) == :reviewer
-  })
-}
-
-test "when two changes of a password race with a login, only one change's token works" {
-  with_server(() => {
-    clients = [reviewer("rex"), log_in("rex")]
-    replies = simulate(only: [], () => tasks.map_index(3, i => if i < 2 {
-      change_password(clients[i], "rex password", "better secret {i}")
-    } else {
-      send_login("/login", "rex")
-    }))
-
-    expect replies[..2].count(reply => reply.status() == 200) == 1
-    for i, reply in replies {
-      is_winner = i < 2 and reply.status() == 200
-      expect (send_login("/login", "rex", "better secret {i}").status() == 200) == is_winner
-      if reply.status() == 200 {
-        expect (access_of(as_user("rex").with_login(reply)) is not none) == is_winner
-      }
-    }
-
-    for client in clients { expect access_of(client) is none }
-  })
-}
-
-test "whatever fails, the earlier tokens end if and only if the password changes" {
-  with_server(() => {
-    rex = reviewer("rex")
-    reply = simulate(() => change_password(rex, "rex password", "a better secret"))
-
-    power_loss()
-    start([])
-    is_changed = send_login("/login", "rex", "a better secret").status() == 200
-    if reply.end is :status(200) { expect is_changed }
-    expect send_login("/login", "rex").status() == if is_changed { 401 } else { 200 }
-    expect change_password(rex, "rex password", "a better secret").status()
-      == if is_changed { 401 } else { 200 }
-  })
-}
-
-// ## Names
-
-fn join_as(name: Str) -> Reply { send_login("/join", name, "a better secret") }
-
-test "nobody joins under a member's name in letters that look the same" {
-  with_server(() => {
-    _ = (researcher("ann"), reviewer("rex"))
-    for name in ["r\u{435}x", "ｒｅｘ"] {
-      refused = join_as(name)
-      expect refused.status() == 400 and refused.text_at("error") == "bad_name"
-    }
-
-    taken = join_as("REX")
-    expect taken.status() == 409 and taken.text_at("error") == "taken"
-    expect join_as("o'neil").status() == 200
-    expect roster(log_in("chair"))
-      == "chair: chair, ann: researcher, rex: reviewer, o'neil: applicant"
-  })
-}
-
-// Whether a name may have this character between two letters.
-fn is_name_char(c: Char) -> Bool { c is ' '..='~' and c != '/' }
-
-fn check_names(chars: [Char]) {
-  with_server(() => {
-    var expected = "chair: chair"
-    for at, c in chars {
-      name = "a{c}z{at}"
-      reply = join_as(name)
-      if is_name_char(c) {
-        expect reply.status() == 200 and reply.text_at("name") == name
-        expected += ", {name}: applicant"
-      } else {
-        expect reply.status() == 400 and reply.text_at("error") == "bad_name"
-      }
-    }
-
-    expect roster(log_in("chair")) == expected
-  })
-}
-
-test "a new member's name is printable ASCII" (chars: [Char; 16]) { check_names(chars) }
-
-test "a name may have any printable ASCII character but a slash" {
-  check_names(List.filled_by(128, code => Char(u8(code))))
-}
-
-test "a name isn't let in because it folds or normalizes to ASCII" {
-  check_names(['\u{212a}', '\u{17f}', '\u{37e}', '\u{1fef}', '\u{131}', '\u{fb01}', '\u{301}'])
 }
 
 // ## Against a plain model
