@@ -161,6 +161,9 @@ pub fn with_reason(client: TestClient, id: Str) -> Text {
   `{"reason":"Agreed by the board.","seen":` + client.get("/reviews/{id}").json_at("summary") + "}"
 }
 
+// Which file a generated step is about. There are few, so that steps often name the same one.
+pub type Slot = Int where 0 <= it <= 3
+
 pub type Fate = left_waiting | let_out | turned_down
 
 pub fn decide(client: TestClient, id: Str, fate: Fate) -> Reply {
