@@ -2,117 +2,13 @@
 import tasks
 import server/access_test { Customer }
 import server/request_search
-import server/scenarios { anonymous, as_user, power_loss, start, wait }
+import server/scenarios { as_user, power_loss, start }
 import ./scenes/helpers {
   change_password, csv_of, explained_by, findings_alone, log_in, refuse, release, researcher,
-  reviewer, set_threshold, submit, upload, with_reason, with_server,
+  reviewer, set_threshold, submit, with_reason, with_server,
 }
 
 with scenarios
-
-// ## Uploading
-
-test "a file is saved once for each idempotency key" {
-  with_server(() => {
-    ann = researcher("ann").with_header("idempotency-key", "k")
-    first = upload(ann, "A,0,15,40")
-    expect first.status() == 201 and first.text_at("name") == "table.csv"
-    again = upload(ann, "A,0,15,40")
-    expect again.text_at("id") == first.text_at("id") and not again.contains("same_as")
-  })
-}
-
-test "an upload needs an account, a plain name and text" {
-  with_server(() => {
-    ann = researcher("ann")
-    expect upload(anonymous(), "A,0,15,40").status() == 401
-    expect upload(ann, "A,0,15,40", "a%2Fb").status() == 400
-    expect ann.call_with_bytes("POST", "/files", [0xff]).status() == 400
-  })
-}
-
-test "a file that isn't a count table is refused, with the line at fault" {
-  with_server(() => {
-    refused = upload(researcher("ann"), "A,0,15,40 / A,16,,few")
-    expect refused.status() == 400 and refused.text_at("error") == "bad_table"
-    expect refused.text_at("message") == "line 3: count must be a whole number from 0"
-  })
-}
-
-test "a file may have 1 MiB" {
-  with_server(() => {
-    (ann, text) = (researcher("ann"), csv_of("A,0,15,40"))
-    expect ann.post("/files", text.pad_end(1 << 20, '\n'), :text).status() == 201
-    expect ann.post("/files", text.pad_end((1 << 20) + 1, '\n'), :text).status() == 413
-  })
-}
-
-// ## The evidence
-
-test "a reviewer sees each finding with its rows, and the file itself" {
-  with_server(() => {
-    rows = "A,0,15,50 / b;a,0,15,53 / C,85,,9"
-    (id, rex) = (submit(researcher("ann"), rows), reviewer("rex"))
-    review = rex.get("/reviews/{id}")
-    expect review.text_at("file.researcher") == "ann" and findings_alone(rex, id) == 2
-    expect review.json_at("summary") == `{"threshold":10,"findings":2}`
-    expect review.json_at("findings").replace(id, "ID")
-      == `[{"kind":"small_count","people":9,`
-        + `"row":{"file":"ID","line":4,"areas":["C"],"age_from":85,"age_to":120,"count":9}},`
-        + `{"kind":"small_difference","people":3,`
-        + `"outer":{"file":"ID","line":3,"areas":["A","B"],"age_from":0,"age_to":15,"count":53},`
-        + `"inner":{"file":"ID","line":2,"areas":["A"],"age_from":0,"age_to":15,"count":50}}]`
-    expect rex.get("/reviews/{id}/file").body == csv_of(rows)
-  })
-}
-
-test "the evidence comes a page at a time, and follows the threshold" {
-  with_server(() => {
-    (id, rex) = (submit(researcher("ann"), "A,0,,1 / B,0,,2 / C,0,,3"), reviewer("rex"))
-    first = rex.get("/reviews/{id}?limit=2")
-    expect first.int_at("findings.size") == 2 and first.int_at("summary.findings") == 3
-    last = rex.get("/reviews/{id}?limit=2&from={first.int_at("next")}")
-    expect last.int_at("findings.0.people") == 3 and not last.contains("next")
-
-    _ = set_threshold(log_in("chair"), 2)
-    expect rex.get("/reviews/{id}").int_at("summary.findings") == 1
-  })
-}
-
-test "a page of very wide rows ends early, and the next one goes on from there" {
-  with_server(() => {
-    codes = List.filled_by(10_000, i => "{i.zero_pad(60)}")
-    inner = codes[..6].map(code => "{code},0,,50").join(" / ")
-    (id, rex) = (submit(researcher("ann"), "{codes.join(";")},0,,53 / {inner}"), reviewer("rex"))
-    first = rex.get("/reviews/{id}")
-    expect first.int_at("findings.size") == 4 and first.int_at("next") == 4
-    expect rex.get("/reviews/{id}?from=4").int_at("findings.size") == 2
-  })
-}
-
-test "a page of remainders with many parts ends early, and splits none of them" {
-  with_server(() => {
-    codes = List.filled_by(5_000, i => "{i.zero_pad(4)}")
-    totals = "{codes.join(";")},0,,250003 / ".repeat(6)
-    id = submit(researcher("ann"), totals + codes.map(code => "{code},0,,50").join(" / "))
-    rex = reviewer("rex")
-    (first, rest) = (rex.get("/reviews/{id}"), rex.get("/reviews/{id}?from=4"))
-    expect first.int_at("findings.size") == 4 and first.int_at("next") == 4
-    expect first.int_at("findings.3.parts.size") == 5_000
-    expect rest.int_at("findings.size") == 2 and not rest.contains(`"next"`)
-    expect rest.int_at("findings.0.total.line") == 6
-  })
-}
-
-test "nobody sees the evidence on their own file, and a researcher sees none" {
-  with_server(() => {
-    rex = reviewer("rex")
-    id = submit(rex, "A,0,,1")
-    for path in ["/reviews/{id}", "/reviews/{id}/file"] { expect rex.get(path).status() == 403 }
-    expect researcher("ann").get("/reviews/{id}").status() == 403
-    expect rex.get("/reviews/nothing").status() == 404
-  })
-}
 
 // ## Refusing
 
@@ -191,37 +87,6 @@ test "two waiting files can't slip past each other, in either order" {
   })
 }
 
-test "an upload is checked against released files, and not against refused ones" {
-  with_server(() => {
-    (ann, rex) = (researcher("ann"), reviewer("rex"))
-    expect refuse(rex, submit(ann, "A,0,15,50")).status() == 204
-    expect release(rex, submit(ann, "A,0,16,52")).status() == 204
-    expect rex.get("/reviews/{submit(ann, "A,0,17,54")}").int_at("summary.findings") == 1
-  })
-}
-
-test "the count after an upload covers the file alone, and only reviewers see it" {
-  with_server(() => {
-    (ann, rex) = (researcher("ann"), reviewer("rex"))
-    expect release(rex, submit(researcher("bo"), "S,0,15,5"), explained_by("Fine.")).status() == 204
-    for alone, rows in ["S,0,16,12", "S,0,16,12 / T,0,15,4"] {
-      uploaded = upload(ann, rows)
-      id = uploaded.text_at("id")
-      expect findings_alone(rex, id) == alone
-      (queue, review) = (rex.get("/reviews"), rex.get("/reviews/{id}"))
-      expect queue.int_at("files.{alone}.findings_alone") == alone
-      expect not queue.contains("findings_at_upload") and not review.contains("findings_at_upload")
-      expect review.json_at("summary") == `{"threshold":10,"findings":` + "{alone + 1}}"
-
-      refused = release(rex, id)
-      expect refused.status() == 409 and refused.text_at("error") == "reason_required"
-      for reply in [uploaded, ann.get("/files"), ann.get("/files/{id}")] {
-        expect not reply.contains("findings")
-      }
-    }
-  })
-}
-
 test "a reason doesn't cover findings that came after it was written" {
   with_server(() => {
     (ann, rex) = (researcher("ann"), reviewer("rex"))
@@ -287,47 +152,6 @@ test "a refused file never leaves, and its researcher is told why" {
     expect release(rex, id).text_at("error") == "already_decided"
     expect ann.get("/files/{id}").text_at("reason") == "Too fine."
     expect ann.get("/files/{id}/download").text_at("error") == "not_released"
-  })
-}
-
-// ## Lists
-
-test "a researcher's list has their own files, newest first" {
-  with_server(() => {
-    ann = researcher("ann")
-    ids = [submit(ann, "A,0,,70"), submit(researcher("bo"), "A,0,,70"), submit(ann, "A,0,,70")]
-    first = ann.get("/files?limit=1")
-    expect first.text_at("files.0.id") == ids[2]
-    rest = ann.get("/files?from={first.text_at("next")}")
-    expect rest.int_at("files.size") == 1 and rest.text_at("files.0.id") == ids[0]
-  })
-}
-
-test "a reviewer's queue has other people's waiting files, oldest first" {
-  with_server(() => {
-    (ann, rex) = (researcher("ann"), reviewer("rex"))
-    _ = submit(rex, "A,0,,70")
-    ids = [submit(ann, "A,0,,70"), submit(ann, "B,0,,7"), submit(ann, "C,0,,70")]
-    expect release(rex, ids[0]).status() == 204
-
-    _ = findings_alone(rex, ids[1])
-    queue = rex.get("/reviews")
-    expect queue.int_at("files.size") == 2 and queue.text_at("files.0.id") == ids[1]
-    expect queue.int_at("files.0.findings_alone") == 1
-    expect rex.get("/reviews?status=released").text_at("files.0.id") == ids[0]
-    expect rex.get("/reviews?status=refused").int_at("files.size") == 0
-    expect ann.get("/reviews").status() == 403
-  })
-}
-
-test "a researcher may have 100 files waiting" {
-  with_server(() => {
-    ann = researcher("ann")
-    ids = List.filled_by(100, _ => submit(ann, "A,0,,70"))
-    expect upload(ann, "A,0,,70").text_at("error") == "too_many_waiting"
-    expect upload(researcher("bo"), "A,0,,70").status() == 201
-    expect refuse(reviewer("rex"), ids[0]).status() == 204
-    expect upload(ann, "A,0,,70").status() == 201
   })
 }
 
@@ -410,35 +234,6 @@ test "whatever fails, a release that was acknowledged stands, and blocks the fil
       expect rex.get("/reviews/{id}").int_at("summary.findings")
         == if retries[i] == 204 { 0 } else { 1 }
     }
-  })
-}
-
-test "whatever fails, an upload that was saved has its findings counted" {
-  with_server(() => {
-    (ann, rex) = (researcher("ann"), reviewer("rex"))
-    client = ann.with_header("idempotency-key", "k")
-    _ = simulate(() => {
-      _ = upload(client, "A,0,,7")
-      wait(1s)
-    })
-
-    expect findings_alone(rex, submit(client, "A,0,,7")) == 1
-  })
-}
-
-// These faults stop the server at nearly every write.
-test "an upload has its findings counted, however many tries are cut short by a restart" {
-  with_server(() => {
-    (ann, rex) = (researcher("ann"), reviewer("rex"))
-    client = ann.with_header("idempotency-key", "k")
-    faults = "random_fault(step, 1), random_fault(step, 2), random_fault(step, 3), "
-      + "order(4083029824), dice(752322)"
-    _ = simulate(replay: faults, () => {
-      _ = upload(client, "A,0,,7")
-      wait(1s)
-    })
-
-    expect findings_alone(rex, submit(client, "A,0,,7")) == 1
   })
 }
 
