@@ -120,6 +120,26 @@ test "a copy of a flagged file that was released needs a reason of its own" {
   })
 }
 
+test "a repeated upload gets its first reply, though its file and its copy have been decided since" {
+  with_desk(desk => {
+    (rows, with_key) = ("A,0,15,40", desk.ann.with_header("idempotency-key", "k"))
+    (first, uploaded) = (submit(desk.ann, rows), upload(with_key, rows))
+    second = id_of(uploaded)
+    for id in [first, second] { expect refuse(desk.rex, id).status() == 204 }
+
+    repeated = upload(with_key, rows)
+    expect repeated.status() == 201 and repeated.body == uploaded.body
+    expect repeated.text_at("status") == "waiting"
+    expect hint_in(repeated.body) == hint(first, "table.csv", "waiting")
+    for id in [first, second] {
+      expect desk.ann.get("/files/{id}").text_at("status") == "refused"
+    }
+
+    expect desk.hint(second) == hint(first, "table.csv", "refused")
+    expect desk.ann.get("/files").int_at("files.size") == 2
+  })
+}
+
 // Each upload has to name the one that was saved just before it.
 fn check_chain(desk: Desk, replies: [Reply]) {
   var expected = ""

@@ -34,6 +34,17 @@ test "only another reviewer can refuse a file" {
   })
 }
 
+test "a reason may have 4,000 characters, however many bytes they take" {
+  with_server(() => {
+    (ann, rex) = (researcher("ann"), reviewer("rex"))
+    (id, longest) = (submit(ann, "A,0,15,40"), "\u{e9}".repeat(4_000))
+    expect refuse(rex, id, "{longest}\u{e9}").status() == 400
+    expect ann.get("/files/{id}").text_at("status") == "waiting"
+    expect refuse(rex, id, longest).status() == 204
+    expect ann.get("/files/{id}").text_at("reason") == longest
+  })
+}
+
 // ## Releasing
 
 test "an unflagged file is released once, by another reviewer" {
@@ -45,6 +56,20 @@ test "an unflagged file is released once, by another reviewer" {
     expect release(sue, id).status() == 204
     expect release(sue, id).text_at("error") == "already_decided"
     expect refuse(sue, id).text_at("error") == "already_decided"
+  })
+}
+
+// Each of these gives away three 16-year-olds. README.md lists them under what isn't caught.
+test "two codes for one place, rows that add up and bands that share a year aren't flagged" {
+  with_server(() => {
+    (ann, rex) = (researcher("ann"), reviewer("rex"))
+    for rows in [
+      "01,0,15,250 / 1,0,16,253",
+      "G,0,9,100 / G,10,16,153 / G,0,15,250",
+      "F,0,16,253 / F,16,,750 / F,0,,1000",
+    ] {
+      expect release(rex, submit(ann, rows)).status() == 204
+    }
   })
 }
 
@@ -96,6 +121,24 @@ test "a reason doesn't cover findings that came after it was written" {
     _ = set_threshold(log_in("chair"), 5)
     expect release(rex, id, stale).text_at("error") == "evidence_changed"
     expect release(rex, id, with_reason(rex, id)).status() == 204
+  })
+}
+
+test "a file that a new threshold no longer flags is released whatever was seen, with its reason" {
+  with_server(() => {
+    (ann, rex, chair) = (researcher("ann"), reviewer("rex"), log_in("chair"))
+    id = submit(ann, "A,0,15,7")
+    expect findings_alone(rex, id) == 1
+    expect set_threshold(chair, 5).status() == 200
+    expect findings_alone(rex, id) == 1
+    summary = `{"threshold":5,"findings":0}`
+    expect rex.get("/reviews/{id}").json_at("summary") == summary
+
+    expect release(rex, id, explained_by("Fine.", threshold: 10, findings: 1)).status() == 204
+    expect ann.get("/files/{id}").text_at("reason") == "Fine."
+    expect rex.get("/reviews/{id}").json_at("summary") == summary
+    expect set_threshold(chair, 10).status() == 200
+    expect rex.get("/reviews/{id}").json_at("summary") == summary
   })
 }
 

@@ -31,3 +31,21 @@ test "a reviewer's queue has other people's waiting files, oldest first" {
     expect ann.get("/reviews").status() == 403
   })
 }
+
+test "the queue's next page skips no file when an earlier one is released, and has 1 to 1,000" {
+  with_server(() => {
+    (ann, rex) = (researcher("ann"), reviewer("rex"))
+    ids = ["A,0,15,40", "B,0,15,40", "C,0,15,40"].map(rows => submit(ann, rows))
+    first = rex.get("/reviews?limit=2")
+    expect first.int_at("files.size") == 2
+    expect first.text_at("files.0.id") == ids[0] and first.text_at("files.1.id") == ids[1]
+
+    expect release(rex, ids[0]).status() == 204
+    rest = rex.get("/reviews?limit=2&from={first.text_at("next")}")
+    expect rest.int_at("files.size") == 1 and rest.text_at("files.0.id") == ids[2]
+    expect not rest.contains(`"next"`)
+
+    expect rex.get("/reviews?limit=1000").status() == 200
+    for limit in [0, 1001] { expect rex.get("/reviews?limit={limit}").status() == 400 }
+  })
+}

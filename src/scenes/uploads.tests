@@ -44,6 +44,17 @@ test "a file may have 1 MiB" {
   })
 }
 
+test "a file's name may have 100 characters, and an area's code 64" {
+  with_server(() => {
+    (ann, name, row) = (researcher("ann"), "n".repeat(100), "{"A".repeat(64)},0,15,40")
+    expect upload(ann, row, name).status() == 201
+    expect upload(ann, row, "n{name}").status() == 400
+    refused = upload(ann, "A{row}", name)
+    expect refused.status() == 400 and refused.text_at("error") == "bad_table"
+    expect ann.get("/files").int_at("files.size") == 1
+  })
+}
+
 test "a researcher may have 100 files waiting" {
   with_server(() => {
     ann = researcher("ann")
