@@ -1,17 +1,15 @@
 // Opens before_alone/, which the version at commit 085b12b wrote. Bo's S,0,15,5 was released, and
 // Ann's S,0,16,12 was counted as having one finding. The server was killed before it had counted
 // her S,0,17,13.
-import exec
-import io
 import json { Json }
 import tasks
 import web
-import ./server { sign_in, start }
+import ./helpers/server { log_in, start, stop, unpack }
 
 data File is Json { findings_at_upload: Int? = none, findings_alone: Int? = none }
 data FileList is Json { files: List<File> }
 
-const old_data = embed "before_alone/"
+const saved = embed "before_alone/"
 
 fn counted_files(rex: web.Client) -> List<File> {
   for _ in 0..600 {
@@ -24,14 +22,12 @@ fn counted_files(rex: web.Client) -> List<File> {
 }
 
 fn main() {
-  io.make_folders("data")
-  for (name, bytes) in old_data { io.save("data/{name}", bytes) }
-
+  unpack(saved)
   server = start(none)
-  files = counted_files(sign_in("/login", "rex").0)
+  files = counted_files(log_in("rex"))
   if files != [File { findings_at_upload: 1 }, File { findings_alone: 0 }] {
     panic("the counts are {files}")
   }
 
-  if exec.stop(server, :term, 10s) is not :exited(0) { panic("the server didn't stop cleanly") }
+  stop(server)
 }

@@ -1,17 +1,15 @@
 // Opens before_copies/, which the version at commit 799168a wrote. Ann uploaded old.csv, Rex
 // refused it, and she uploaded the same bytes as again.csv.
-import exec
-import io
 import json { Json }
 import web
-import ./server { header, sign_in, start, upload }
+import ./helpers/server { header, log_in, start, stop, unpack, upload }
 
 data SameAs is Json { id: Text, name: Text, status: Text }
 data File is Json { id: Text, same_as: SameAs? }
 data FileList is Json { files: List<File> }
 data Review is Json { file: File }
 
-const old_data = embed "before_copies/"
+const saved = embed "before_copies/"
 
 fn check_hint(ann: web.Client, rex: web.Client, id: Str, expected: SameAs?) {
   for file in [ann.get_json<File>("/files/{id}"), rex.get_json<Review>("/reviews/{id}").file] {
@@ -20,15 +18,13 @@ fn check_hint(ann: web.Client, rex: web.Client, id: Str, expected: SameAs?) {
 }
 
 fn main() {
-  io.make_folders("data")
-  for (name, bytes) in old_data { io.save("data/{name}", bytes) }
-
+  unpack(saved)
   server = start(none)
-  ((ann, _), (rex, _)) = (sign_in("/login", "ann"), sign_in("/login", "rex"))
+  (ann, rex) = (log_in("ann"), log_in("rex"))
   [again, first] = ann.get_json<FileList>("/files").files else panic("she doesn't have two files")
   third = upload(ann, "{header}D,0,15,40\n")
   check_hint(ann, rex, first.id, none)
   check_hint(ann, rex, again.id, SameAs { id: first.id, name: "old.csv", status: "refused" })
   check_hint(ann, rex, third, SameAs { id: again.id, name: "again.csv", status: "waiting" })
-  if exec.stop(server, :term, 10s) is not :exited(0) { panic("the server didn't stop cleanly") }
+  stop(server)
 }

@@ -2,11 +2,9 @@
 // have a total of 503 with parts of 300 and 200, in the area of that name. P was released with no
 // reason, Q was refused and R is waiting. S1 and then S2 were released, with such a total in one
 // and its parts in the other. S2 also has a small count.
-import exec
-import io
 import json { Json }
 import web
-import ./server { header, sign_in, start, upload }
+import ./helpers/server { header, kill, log_in, start, stop, unpack, upload }
 
 data File is Json { id: Text, name: Text, findings_at_upload: Int? }
 data FileList is Json { files: List<File> }
@@ -15,7 +13,7 @@ data Finding is Json { kind: Text, parts: List<Row> = [] }
 data Summary is Json { findings: Int }
 data Review is Json { file: File, summary: Summary, findings: List<Finding> }
 
-const old_data = embed "before_remainders/"
+const saved = embed "before_remainders/"
 
 fn id_of(ann: web.Client, name: Str) -> Text {
   files = ann.get_json<FileList>("/files").files
@@ -58,11 +56,9 @@ fn check_new_files(ann: web.Client, rex: web.Client) {
 }
 
 fn main() {
-  io.make_folders("data")
-  for (name, bytes) in old_data { io.save("data/{name}", bytes) }
-
+  unpack(saved)
   var server = start(none)
-  ((ann, _), (rex, _)) = (sign_in("/login", "ann"), sign_in("/login", "rex"))
+  (ann, rex) = (log_in("ann"), log_in("rex"))
   waiting = id_of(ann, "R")
   check_decided(ann, rex)
   check_waiting(rex, waiting)
@@ -70,9 +66,9 @@ fn main() {
 
   // Old and new decisions each keep their own checks, through a restart.
   _ = rex.post("/reviews/{waiting}/refuse", :json(`{"reason":"Too fine."}`))
-  _ = exec.stop(server, :kill, 0s)
+  kill(server)
   server = start(none)
   check_decided(ann, rex)
   _ = review(rex, waiting, ["small_remainder"])
-  if exec.stop(server, :term, 10s) is not :exited(0) { panic("the server didn't stop cleanly") }
+  stop(server)
 }

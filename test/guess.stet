@@ -1,9 +1,8 @@
 // Ann uploads a table that's slow to check against Bo's released row just if its count is under 7.
 // What the server does next mustn't show whether it is.
-import exec
 import json { Json }
 import tasks
-import ./server { admit, header, start, upload }
+import ./helpers/server { Members, header, upload, with_new_server }
 
 data File is Json { findings_alone: Int? }
 data FileList is Json { files: List<File> }
@@ -17,9 +16,8 @@ fn guess(count: Int) -> Text {
 }
 
 // Returns the count that follows the guess, and how long it takes. The queue's list runs no check.
-fn count_of_guess(secret: Int) -> (Int, Duration) {
-  server = start("chair", folder: "data{secret}")
-  (ann, bo, rex) = (admit("ann", "researcher"), admit("bo", "researcher"), admit("rex", "reviewer"))
+fn count_of_guess(members: Members, secret: Int) -> (Int, Duration) {
+  Members { ann, bo, rex } = members
   approval = `{"reason":"Agreed.","seen":{"threshold":10,"findings":1}}`
   _ = rex.post("/reviews/{upload(bo, "{header}S,0,15,{secret}\n")}/release", :json(approval))
 
@@ -27,9 +25,7 @@ fn count_of_guess(secret: Int) -> (Int, Duration) {
   started = Clock.monotonic()
   while Clock.monotonic() - started < 60s {
     if rex.get_json<FileList>("/reviews").files[0].findings_alone is some(findings) {
-      took = Clock.monotonic() - started
-      if exec.stop(server, :term, 10s) is not :exited(0) { panic("the server didn't stop cleanly") }
-      return (findings, took)
+      return (findings, Clock.monotonic() - started)
     }
 
     _ = tasks.sleep(20ms)
@@ -39,7 +35,8 @@ fn count_of_guess(secret: Int) -> (Int, Duration) {
 }
 
 fn main() {
-  (over, under) = (count_of_guess(5), count_of_guess(9))
+  over = with_new_server(members => count_of_guess(members, secret: 5))
+  under = with_new_server(members => count_of_guess(members, secret: 9))
   if over.0 != under.0 or over.1 > under.1 * 3 + 2s {
     panic("a guess that's too high gets {over}, and one that's too low gets {under}")
   }

@@ -1,7 +1,6 @@
 // A table of wards by age band is released 100 times, and then comes with one total changed.
-import exec
 import json { Json }
-import ./server { admit, header, start, upload }
+import ./helpers/server { Members, admit_members, header, start, stop, upload }
 
 data Finding is Json { kind: Text, people: Int }
 data Summary is Json { findings: Int }
@@ -21,7 +20,7 @@ fn ward_table(first_total: Int) -> Text {
 
 fn main() {
   server = start("chair")
-  (ann, rex) = (admit("ann", "researcher"), admit("rex", "reviewer"))
+  Members { ann, rex, .. } = admit_members()
   safe = ward_table(900)
   for _ in 0..100 {
     _ = rex.post("/reviews/{upload(ann, safe)}/release", :json("\{}"))
@@ -42,5 +41,5 @@ fn main() {
     panic("there are {summary.findings} findings, of which {counts} are right")
   }
 
-  if exec.stop(server, :term, 10s) is not :exited(0) { panic("the server didn't stop cleanly") }
+  stop(server)
 }

@@ -1,15 +1,13 @@
 // Rex sends the releases of large tables at once, while Bo goes on uploading.
-import exec
 import json { Json }
 import tasks
 import web
-import ./server { admit, header, start, upload }
+import ./helpers/server { Members, header, upload, with_new_server }
 
 data File is Json { findings_alone: Int? }
 data FileList is Json { files: List<File> }
 data OwnFile is Json { status: Text }
 data Refusal is Json { error: Text }
-data Board { ann: web.Client, bo: web.Client, rex: web.Client }
 
 // Every age range of the area R, with 1,000 people for each year.
 fn every_range() -> Text {
@@ -21,10 +19,10 @@ fn every_range() -> Text {
   text
 }
 
-fn Board.upload_counted(self, tables: [Text]) -> List<Text> {
-  ids = tables.map(table => upload(@ann, table))
+fn upload_counted(ann: web.Client, rex: web.Client, tables: [Text]) -> List<Text> {
+  ids = tables.map(table => upload(ann, table))
   for _ in 0..600 {
-    queue = @rex.get_json<FileList>("/reviews?limit=1000").files
+    queue = rex.get_json<FileList>("/reviews?limit=1000").files
     if queue.all(file => file.findings_alone is not none) { return ids }
     _ = tasks.sleep(100ms)
   }
@@ -39,16 +37,16 @@ fn post(client: web.Client, path: Url, body: web.Body) -> Text {
   "{reply.status} {json.try_decode<Refusal>(reply.body.utf8_lossy())?.error else "with no code"}"
 }
 
-fn Board.release(self, id: Str) -> Text { post(@rex, "/reviews/{id}/release", :json("\{}")) }
+fn release(rex: web.Client, id: Str) -> Text { post(rex, "/reviews/{id}/release", :json("\{}")) }
 
 // Bo uploads one row every 50 ms until he's canceled. Even once he has 100 files waiting, each
 // upload takes its turn at the store.
-fn Board.slowest_upload(self) -> Duration {
+fn slowest_upload(bo: web.Client) -> Duration {
   var slowest = 0s, sent = 0
   while not tasks.is_canceled() {
     started = Clock.monotonic()
     answer =
-      tasks.uncanceled(90s, () => post(@bo, "/files", :bytes("text/csv", "{header}B,0,1,30".bytes)))
+      tasks.uncanceled(90s, () => post(bo, "/files", :bytes("text/csv", "{header}B,0,1,30".bytes)))
     slowest = max(slowest, Clock.monotonic() - started)
     if answer != if sent < 100 { "201" } else { "409 too_many_waiting" } {
       panic("Bo got {answer}")
@@ -61,21 +59,15 @@ fn Board.slowest_upload(self) -> Duration {
   slowest
 }
 
-fn with_board<R: Owned, E>(scene: fn(Board) -> R fails E) -> R {
-  server = start("chair", folder: "data{Random.below(1 << 62)}")
-  (ann, bo, rex) = (admit("ann", "researcher"), admit("bo", "researcher"), admit("rex", "reviewer"))
-  outcome = scene(Board { ann, bo, rex })
-  if exec.stop(server, :term, 10s) is not :exited(0) { panic("the server didn't stop cleanly") }
-  outcome
-}
-
 // Releases the tables at once, and returns how long Bo's slowest upload took.
-fn Board.race(self, tables: [Text], expected: List<Text>) -> Duration {
-  ids = @upload_counted(tables)
-  (slowest, answers) = tasks.race(() => @slowest_upload(), () => tasks.map(ids, id => @release(id)))
+fn race(members: Members, tables: [Text], expected: List<Text>) -> Duration {
+  Members { ann, bo, rex } = members
+  ids = upload_counted(ann, rex, tables)
+  (slowest, answers) =
+    tasks.race(() => slowest_upload(bo), () => tasks.map(ids, id => release(rex, id)))
   if answers.sorted() != expected { panic("the releases got {answers}") }
   for at, id in ids {
-    status = @ann.get_json<OwnFile>("/files/{id}").status
+    status = ann.get_json<OwnFile>("/files/{id}").status
     if status != if answers[at] == "204" { "released" } else { "waiting" } {
       panic("a file that got {answers[at]} is {status}")
     }
@@ -88,7 +80,7 @@ fn Board.race(self, tables: [Text], expected: List<Text>) -> Duration {
 fn check_race(tables: [Text], expected: List<Text>) {
   var times = List<Duration>()
   for _ in 0..3 {
-    slowest = with_board(board => board.race(tables, expected))
+    slowest = with_new_server(members => race(members, tables, expected))
     if slowest < 250ms { return }
     times.push(slowest)
   }
@@ -97,14 +89,15 @@ fn check_race(tables: [Text], expected: List<Text>) {
 }
 
 // A large file is released while small ones follow each other without a pause.
-fn Board.check_not_starved(self, table: Str) {
-  id = upload(@ann, table)
+fn check_not_starved(members: Members, table: Str) {
+  Members { ann, bo, rex } = members
+  id = upload(ann, table)
   var sent = 0
   (_, answer) = tasks.race(
     () => while not tasks.is_canceled() {
       small = tasks.uncanceled(
         90s,
-        () => @release(upload(@bo, "{header}R,0,{sent % 120},0")),
+        () => release(rex, upload(bo, "{header}R,0,{sent % 120},0")),
       ) catch _ {
         "no file"
       }
@@ -112,7 +105,7 @@ fn Board.check_not_starved(self, table: Str) {
       if small != "204" { panic("a small file got {small}") }
       sent += 1
     },
-    () => @release(id),
+    () => release(rex, id),
   )
 
   if answer != "204" {
@@ -125,5 +118,5 @@ fn main() {
   check_race([table, table], ["204", "204"])
   check_race(["{table}X,0,15,250\n", "{table}X,0,16,253\n"], ["204", "409 reason_required"])
   check_race(List.filled(6, table), List.filled(6, Text("204")))
-  with_board(board => board.check_not_starved(table))
+  with_new_server(members => check_not_starved(members, table))
 }

@@ -1,10 +1,9 @@
 // Draws tables whose thousands of totals are for just a few groups of people. Releasing one may add
 // only about as much to the check of a one-row file as it takes to read the table.
-import exec
 import json { Json }
 import random
 import web
-import ./server { admit, header, start, upload }
+import ./helpers/server { Members, admit_members, header, start, stop, upload }
 
 data Summary is Json { findings: Int }
 data Review is Json { summary: Summary }
@@ -54,7 +53,7 @@ fn main() {
   var rng = random.new(seed)
   for number in 0..6 {
     server = start("chair", folder: "data{number}")
-    (ann, rex) = (admit("ann", "researcher"), admit("rex", "reviewer"))
+    Members { ann, rex, .. } = admit_members()
     (table, row) = draw(edit rng, number, is_by_age: number % 2 == 1)
     id = upload(ann, row)
     reading = time_of(() => _ = upload(ann, table + "bad") catch _ { "" })
@@ -64,6 +63,6 @@ fn main() {
       panic("table {number} of seed {seed} is read in {reading}, and adds {checking} to a check")
     }
 
-    if exec.stop(server, :term, 10s) is not :exited(0) { panic("the server didn't stop cleanly") }
+    stop(server)
   }
 }

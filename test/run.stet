@@ -1,9 +1,7 @@
 // Checks the built server, for what a simulation can't show: real sockets and files, and speed.
-// It starts in an empty folder, with the program's path in PROGRAM and its address in URL.
-import exec
 import json { Json }
 import web
-import ./server { admit, header, sign_in, start, upload }
+import ./helpers/server { Members, admit_members, header, kill, start, stop, upload }
 
 data Summary is Json { threshold: Int, findings: Int }
 data Review is Json { summary: Summary }
@@ -93,13 +91,13 @@ fn check_upload_time(ann: web.Client, bo: web.Client, rex: web.Client) {
 
 fn main() {
   var server = start("chair")
-  (ann, rex) = (admit("ann", "researcher"), admit("rex", "reviewer"))
+  Members { ann, bo, rex } = admit_members()
   largest = largest_table(50)
   (first, second) = (upload(ann, largest), upload(ann, largest_table(53)))
   release(rex, first, findings: 0)
 
   // The release is really on the disk, and counts against the file that was waiting.
-  _ = exec.stop(server, :kill, 0s)
+  kill(server)
   server = start("chair")
   if ann.get("/files/{first}/download").body != largest.bytes { panic("the file has changed") }
   release(rex, second, findings: max_rows)
@@ -110,7 +108,7 @@ fn main() {
   release(rex, upload(ann, most_parts_table()), findings: 20)
   release(rex, upload(ann, every_range_table()), findings: 7_260)
   release(rex, upload(ann, every_range_table()), findings: 3 * 7_260)
-  check_upload_time(ann, admit("bo", "researcher"), rex)
+  check_upload_time(ann, bo, rex)
 
-  if exec.stop(server, :term, 10s) is not :exited(0) { panic("the server didn't stop cleanly") }
+  stop(server)
 }

@@ -1,8 +1,7 @@
 // Twelve wide tables with no findings are released, and then files of one row are checked.
-import exec
 import json { Json }
 import web
-import ./server { admit, header, start, upload }
+import ./helpers/server { Members, admit_members, header, start, stop, upload }
 
 data Summary is Json { findings: Int }
 data Review is Json { summary: Summary }
@@ -36,9 +35,9 @@ fn release(rex: web.Client, id: Str) { _ = rex.post("/reviews/{id}/release", :js
 fn check_twelve(is_varied: Bool, findings: Int) {
   folder = "data{findings}"
   var server = start("chair", folder)
-  (ann, bo, rex) = (admit("ann", "researcher"), admit("bo", "researcher"), admit("rex", "reviewer"))
+  Members { ann, bo, rex } = admit_members()
   for number in 0..12 { release(rex, upload(ann, wide_table(number, is_varied))) }
-  _ = exec.stop(server, :term, 10s)
+  stop(server)
   server = start("chair", folder)
 
   safe = upload(bo, "{header}V,0,,5000\n")
@@ -46,7 +45,7 @@ fn check_twelve(is_varied: Bool, findings: Int) {
   promptly(() => release(rex, safe))
   flagged = upload(bo, "{header}V,0,,8995\n")
   promptly(() => check_summary(rex, flagged, findings))
-  if exec.stop(server, :term, 10s) is not :exited(0) { panic("the server didn't stop cleanly") }
+  stop(server)
 }
 
 fn main() {

@@ -1,27 +1,25 @@
-// Opens old_data/, which the version at commit 523a415 wrote. It has what can no longer be made:
-// the two chairs `chair` and `dee`, the researcher `zoë`, and her file, released for a blank
+// Opens before_handovers/, which the version at commit 523a415 wrote. It has what can no longer be
+// made: the two chairs `chair` and `dee`, the researcher `zoë`, and her file, released for a blank
 // reason.
 import error
-import exec
-import io
 import json { Json }
-import ./server { sign_in, start }
+import ./helpers/server { log_in, sign_in, start, stop, unpack }
 
 data Member is Json { name: Text, role: Text }
 data MemberList is Json { members: List<Member> }
 data File is Json { id: Text, reason: Text }
 data FileList is Json { files: List<File> }
 
-const old_data = embed "old_data/"
+const saved = embed "before_handovers/"
 
 fn check_roster(chair: Str, expected: Str) {
-  list = sign_in("/login", chair).0.get_json<MemberList>("/members")
+  list = log_in(chair).get_json<MemberList>("/members")
   roster = list.members.map(member => "{member.name}: {member.role}").join(", ")
   if roster != expected { panic("the members are {roster}, and not {expected}") }
 }
 
 fn check_zoe() {
-  (zoe, _) = sign_in("/login", "zoë")
+  zoe = log_in("zoë")
   [file] = zoe.get_json<FileList>("/files").files else panic("she doesn't have one file")
   if file.reason != "\u{3164}" { panic("the reason has changed") }
   if zoe.get("/files/{file.id}/download").body != "areas,age_from,age_to,count\nQ,0,1,3\n".bytes {
@@ -36,13 +34,11 @@ fn with_server<E>(chair: Str?, check_it: fn() fails E) {
   server = start(chair)
   check_it()
   check_zoe()
-  if exec.stop(server, :term, 10s) is not :exited(0) { panic("the server didn't stop cleanly") }
+  stop(server)
 }
 
 fn main() {
-  io.make_folders("data")
-  for (name, bytes) in old_data { io.save("data/{name}", bytes) }
-
+  unpack(saved)
   two_chairs = "chair: chair, zoë: researcher, dee: chair"
   with_server("dee", () => check_roster("chair", two_chairs))
   with_server(none, () => check_roster("dee", two_chairs))
