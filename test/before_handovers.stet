@@ -3,12 +3,11 @@
 // reason.
 import error
 import json { Json }
+import ./helpers/api { check_download, header, own_files }
 import ./helpers/server { log_in, sign_in, start, stop, unpack }
 
 data Member is Json { name: Text, role: Text }
 data MemberList is Json { members: List<Member> }
-data File is Json { id: Text, reason: Text }
-data FileList is Json { files: List<File> }
 
 const saved = embed "before_handovers/"
 
@@ -20,11 +19,9 @@ fn check_roster(chair: Str, expected: Str) {
 
 fn check_zoe() {
   zoe = log_in("zoë")
-  [file] = zoe.get_json<FileList>("/files").files else panic("she doesn't have one file")
+  [file] = own_files(zoe) else panic("she doesn't have one file")
   if file.reason != "\u{3164}" { panic("the reason has changed") }
-  if zoe.get("/files/{file.id}/download").body != "areas,age_from,age_to,count\nQ,0,1,3\n".bytes {
-    panic("the file has changed")
-  }
+  check_download(zoe, file.id, "{header}Q,0,1,3\n")
 
   _ = sign_in("/join", "zoë") catch error.Error { source: :peer, code: "409", .. } { return }
   panic("her name isn't taken")

@@ -2,28 +2,20 @@
 // have a total of 503 with parts of 300 and 200, in the area of that name. P was released with no
 // reason, Q was refused and R is waiting. S1 and then S2 were released, with such a total in one
 // and its parts in the other. S2 also has a small count.
-import json { Json }
 import web
-import ./helpers/server { header, kill, log_in, start, stop, unpack, upload }
-
-data File is Json { id: Text, name: Text, findings_at_upload: Int? }
-data FileList is Json { files: List<File> }
-data Row is Json { file: Text }
-data Finding is Json { kind: Text, parts: List<Row> = [] }
-data Summary is Json { findings: Int }
-data Review is Json { file: File, summary: Summary, findings: List<Finding> }
+import ./helpers/api { Review, check_download, header, own_files, review, try_release, upload }
+import ./helpers/server { kill, log_in, start, stop, unpack }
 
 const saved = embed "before_remainders/"
 
 fn id_of(ann: web.Client, name: Str) -> Text {
-  files = ann.get_json<FileList>("/files").files
-  files.first_where(file => file.name == name)?.id else panic("{name} is missing")
+  own_files(ann).first_where(file => file.name == name)?.id else panic("{name} is missing")
 }
 
 // The file must have just these kinds of finding.
-fn review(rex: web.Client, id: Str, kinds: List<Text>) -> Review {
-  shown = rex.get_json<Review>("/reviews/{id}")
-  if shown.findings.map(finding => finding.kind) != kinds or shown.summary.findings != kinds.size {
+fn check_kinds(rex: web.Client, id: Str, kinds: List<Text>) -> Review {
+  shown = review(rex, id, findings: kinds.size)
+  if shown.findings.map(finding => finding.kind) != kinds {
     panic("{shown.file.name} has the findings {shown.findings}")
   }
 
@@ -31,28 +23,26 @@ fn review(rex: web.Client, id: Str, kinds: List<Text>) -> Review {
 }
 
 fn check_decided(ann: web.Client, rex: web.Client) {
-  for name in ["P", "Q", "S1"] { _ = review(rex, id_of(ann, name), []) }
-  _ = review(rex, id_of(ann, "S2"), ["small_count"])
-  download = ann.get("/files/{id_of(ann, "P")}/download")
-  if download.body != "{header}P,0,49,300\nP,50,94,200\nP,0,,503\n".bytes { panic("P has changed") }
+  for name in ["P", "Q", "S1"] { _ = check_kinds(rex, id_of(ann, name), []) }
+  _ = check_kinds(rex, id_of(ann, "S2"), ["small_count"])
+  check_download(ann, id_of(ann, "P"), "{header}P,0,49,300\nP,50,94,200\nP,0,,503\n")
 }
 
 fn check_waiting(rex: web.Client, id: Str) {
-  if review(rex, id, ["small_remainder"]).file.findings_at_upload != 0 { panic("R was recounted") }
-  sent = rex.send("/reviews/{id}/release", web.Request { method: "POST", body: :json("\{}") })
-  :response(reply) = sent else panic("the release got no reply")
-  if reply.status != 409 or not reply.body.contains("reason_required") {
-    panic("R didn't need a reason")
+  if check_kinds(rex, id, ["small_remainder"]).file.findings_at_upload != 0 {
+    panic("R was recounted")
   }
+
+  if try_release(rex, id) != "409 reason_required" { panic("R didn't need a reason") }
 }
 
 fn check_new_files(ann: web.Client, rex: web.Client) {
-  parts = review(rex, upload(ann, "{header}P,0,,503"), ["small_remainder"]).findings[0].parts
+  parts = check_kinds(rex, upload(ann, "{header}P,0,,503"), ["small_remainder"]).findings[0].parts
   if parts.map(part => part.file) != [id_of(ann, "P"), id_of(ann, "P")] {
     panic("the parts aren't P's")
   }
 
-  _ = review(rex, upload(ann, "{header}Q,0,,503"), [])
+  _ = check_kinds(rex, upload(ann, "{header}Q,0,,503"), [])
 }
 
 fn main() {
@@ -69,6 +59,6 @@ fn main() {
   kill(server)
   server = start(none)
   check_decided(ann, rex)
-  _ = review(rex, waiting, ["small_remainder"])
+  _ = check_kinds(rex, waiting, ["small_remainder"])
   stop(server)
 }

@@ -1,11 +1,7 @@
 // Ann uploads a table that's slow to check against Bo's released row just if its count is under 7.
 // What the server does next mustn't show whether it is.
-import json { Json }
-import tasks
-import ./helpers/server { Members, header, upload, with_new_server }
-
-data File is Json { findings_alone: Int? }
-data FileList is Json { files: List<File> }
+import ./helpers/api { counted_queue, header, release_with_reason, upload }
+import ./helpers/server { Members, with_new_server }
 
 fn guess(count: Int) -> Text {
   codes = List.filled_by(30, i => "A{i.to_radix(36, 1)}")
@@ -15,23 +11,15 @@ fn guess(count: Int) -> Text {
     + "S;{codes[0]};{codes[26]},0,15,9000\n"
 }
 
-// Returns the count that follows the guess, and how long it takes. The queue's list runs no check.
+// Returns the count that follows the guess, and how long it takes.
 fn count_of_guess(members: Members, secret: Int) -> (Int, Duration) {
   Members { ann, bo, rex } = members
-  approval = `{"reason":"Agreed.","seen":{"threshold":10,"findings":1}}`
-  _ = rex.post("/reviews/{upload(bo, "{header}S,0,15,{secret}\n")}/release", :json(approval))
+  release_with_reason(rex, upload(bo, "{header}S,0,15,{secret}\n"), findings: 1)
 
   _ = upload(ann, guess(7))
   started = Clock.monotonic()
-  while Clock.monotonic() - started < 60s {
-    if rex.get_json<FileList>("/reviews").files[0].findings_alone is some(findings) {
-      return (findings, Clock.monotonic() - started)
-    }
-
-    _ = tasks.sleep(20ms)
-  }
-
-  panic("the guess wasn't counted")
+  findings = counted_queue(rex)[0].findings_alone else panic("the guess wasn't counted alone")
+  (findings, Clock.monotonic() - started)
 }
 
 fn main() {

@@ -1,10 +1,6 @@
 // A table of wards by age band is released 100 times, and then comes with one total changed.
-import json { Json }
-import ./helpers/server { Members, admit_members, header, start, stop, upload }
-
-data Finding is Json { kind: Text, people: Int }
-data Summary is Json { findings: Int }
-data Review is Json { summary: Summary, findings: List<Finding> }
+import ./helpers/api { header, release, review, upload }
+import ./helpers/server { Members, admit_members, start, stop }
 
 // The 18 bands have `in_each` people, and are followed by their total.
 fn by_band(areas: Str, in_each: Int, total: Int) -> Text {
@@ -22,24 +18,19 @@ fn main() {
   server = start("chair")
   Members { ann, rex, .. } = admit_members()
   safe = ward_table(900)
-  for _ in 0..100 {
-    _ = rex.post("/reviews/{upload(ann, safe)}/release", :json("\{}"))
-  }
+  for _ in 0..100 { release(rex, upload(ann, safe)) }
 
   id = upload(ann, ward_table(903))
   started = Clock.monotonic()
-  summary = rex.get_json<Review>("/reviews/{id}").summary
+  _ = review(rex, id, findings: 201)
   took = Clock.monotonic() - started
   if took > 10s { panic("the first page took {took}") }
 
-  found = rex.get_json<Review>("/reviews/{id}?limit=1000").findings
+  found = review(rex, id, findings: 201, limit: 1_000).findings
   counts = ["small_difference", "small_remainder"].map(kind => {
     found.count(finding => finding.kind == kind and finding.people == 3)
   })
 
-  if summary.findings != 201 or counts != [100, 101] {
-    panic("there are {summary.findings} findings, of which {counts} are right")
-  }
-
+  if counts != [100, 101] { panic("just {counts} of the findings are right") }
   stop(server)
 }

@@ -1,13 +1,8 @@
 // Rex sends the releases of large tables at once, while Bo goes on uploading.
-import json { Json }
 import tasks
 import web
-import ./helpers/server { Members, header, upload, with_new_server }
-
-data File is Json { findings_alone: Int? }
-data FileList is Json { files: List<File> }
-data OwnFile is Json { status: Text }
-data Refusal is Json { error: Text }
+import ./helpers/api { counted_queue, header, own_file, try_post, try_release, upload }
+import ./helpers/server { Members, with_new_server }
 
 // Every age range of the area R, with 1,000 people for each year.
 fn every_range() -> Text {
@@ -19,34 +14,16 @@ fn every_range() -> Text {
   text
 }
 
-fn upload_counted(ann: web.Client, rex: web.Client, tables: [Text]) -> List<Text> {
-  ids = tables.map(table => upload(ann, table))
-  for _ in 0..600 {
-    queue = rex.get_json<FileList>("/reviews?limit=1000").files
-    if queue.all(file => file.findings_alone is not none) { return ids }
-    _ = tasks.sleep(100ms)
-  }
-
-  panic("a file wasn't counted")
-}
-
-// Returns the status, and the error's code if there is one.
-fn post(client: web.Client, path: Url, body: web.Body) -> Text {
-  :response(reply) = client.send(path, web.Request { method: "POST", body }) else return "no reply"
-  if reply.status < 400 { return "{reply.status}" }
-  "{reply.status} {json.try_decode<Refusal>(reply.body.utf8_lossy())?.error else "with no code"}"
-}
-
-fn release(rex: web.Client, id: Str) -> Text { post(rex, "/reviews/{id}/release", :json("\{}")) }
-
 // Bo uploads one row every 50 ms until he's canceled. Even once he has 100 files waiting, each
 // upload takes its turn at the store.
 fn slowest_upload(bo: web.Client) -> Duration {
   var slowest = 0s, sent = 0
   while not tasks.is_canceled() {
     started = Clock.monotonic()
-    answer =
-      tasks.uncanceled(90s, () => post(bo, "/files", :bytes("text/csv", "{header}B,0,1,30".bytes)))
+    answer = tasks.uncanceled(
+      90s,
+      () => try_post(bo, "/files", :bytes("text/csv", "{header}B,0,1,30".bytes)),
+    )
     slowest = max(slowest, Clock.monotonic() - started)
     if answer != if sent < 100 { "201" } else { "409 too_many_waiting" } {
       panic("Bo got {answer}")
@@ -62,12 +39,13 @@ fn slowest_upload(bo: web.Client) -> Duration {
 // Releases the tables at once, and returns how long Bo's slowest upload took.
 fn race(members: Members, tables: [Text], expected: List<Text>) -> Duration {
   Members { ann, bo, rex } = members
-  ids = upload_counted(ann, rex, tables)
+  ids = tables.map(table => upload(ann, table))
+  if counted_queue(rex).any(file => file.findings_alone is none) { panic("a count is missing") }
   (slowest, answers) =
-    tasks.race(() => slowest_upload(bo), () => tasks.map(ids, id => release(rex, id)))
+    tasks.race(() => slowest_upload(bo), () => tasks.map(ids, id => try_release(rex, id)))
   if answers.sorted() != expected { panic("the releases got {answers}") }
   for at, id in ids {
-    status = ann.get_json<OwnFile>("/files/{id}").status
+    status = own_file(ann, id).status
     if status != if answers[at] == "204" { "released" } else { "waiting" } {
       panic("a file that got {answers[at]} is {status}")
     }
@@ -97,7 +75,7 @@ fn check_not_starved(members: Members, table: Str) {
     () => while not tasks.is_canceled() {
       small = tasks.uncanceled(
         90s,
-        () => release(rex, upload(bo, "{header}R,0,{sent % 120},0")),
+        () => try_release(rex, upload(bo, "{header}R,0,{sent % 120},0")),
       ) catch _ {
         "no file"
       }
@@ -105,7 +83,7 @@ fn check_not_starved(members: Members, table: Str) {
       if small != "204" { panic("a small file got {small}") }
       sent += 1
     },
-    () => release(rex, id),
+    () => try_release(rex, id),
   )
 
   if answer != "204" {

@@ -1,12 +1,8 @@
 // Draws tables whose thousands of totals are for just a few groups of people. Releasing one may add
 // only about as much to the check of a one-row file as it takes to read the table.
-import json { Json }
 import random
-import web
-import ./helpers/server { Members, admit_members, header, start, stop, upload }
-
-data Summary is Json { findings: Int }
-data Review is Json { summary: Summary }
+import ./helpers/api { header, release, review, upload }
+import ./helpers/server { Members, admit_members, start, stop }
 
 // Returns the table, and a row that's a part of its totals. Every count is a multiple of 20, so
 // nothing is flagged. The table's other rows are candidates, or are but for one area.
@@ -42,12 +38,6 @@ fn time_of<E>(request: fn() fails E) -> Duration {
   times.sorted()[0]
 }
 
-fn check_time(rex: web.Client, id: Str) -> Duration {
-  time_of(() => {
-    if rex.get_json<Review>("/reviews/{id}").summary.findings != 0 { panic("the row is flagged") }
-  })
-}
-
 fn main() {
   seed = Random.below(1 << 32)
   var rng = random.new(seed)
@@ -57,8 +47,8 @@ fn main() {
     (table, row) = draw(edit rng, number, is_by_age: number % 2 == 1)
     id = upload(ann, row)
     reading = time_of(() => _ = upload(ann, table + "bad") catch _ { "" })
-    _ = rex.post("/reviews/{upload(ann, table)}/release", :json("\{}"))
-    checking = check_time(rex, id)
+    release(rex, upload(ann, table))
+    checking = time_of(() => _ = review(rex, id, findings: 0))
     if checking > reading * 10 + 500ms {
       panic("table {number} of seed {seed} is read in {reading}, and adds {checking} to a check")
     }

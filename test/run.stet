@@ -1,27 +1,10 @@
 // Checks the built server, for what a simulation can't show: real sockets and files, and speed.
-import json { Json }
 import web
-import ./helpers/server { Members, admit_members, header, kill, start, stop, upload }
-
-data Summary is Json { threshold: Int, findings: Int }
-data Review is Json { summary: Summary }
-data SameAs is Json { id: Text }
-data File is Json { same_as: SameAs? }
-data Approval is Json { reason: Text, seen: Summary }
+import ./helpers/api { check_download, header, own_file, release_with_reason, upload }
+import ./helpers/server { Members, admit_members, kill, start, stop }
 
 const max_rows = 10_000
 const max_bytes = 1 << 20
-
-// Releases the file, which must have just this many findings.
-fn release(client: web.Client, id: Str, findings: Int) {
-  seen = client.get_json<Review>("/reviews/{id}?limit=1000").summary
-  if seen.findings != findings {
-    panic("there are {seen.findings} findings, and not {findings}")
-  }
-
-  approval = Approval { reason: "It's a test.", seen }
-  _ = client.post("/reviews/{id}/release", :json(json.encode(approval)))
-}
 
 // The most rows and bytes that a file may have. Each row is for an area of its own.
 fn largest_table(count: Int) -> Text {
@@ -63,7 +46,7 @@ fn every_range_table() -> Text {
 // copy.
 fn check_largest_copies(ann: web.Client, largest: Str, id: Str) {
   copies = [largest[..max_bytes - 2] + "\r\n", Text(largest)].map(text => upload(ann, text))
-  named = copies.map(it => ann.get_json<File>("/files/{it}").same_as?.id else "")
+  named = copies.map(it => own_file(ann, it).same_as?.id else "")
   if named != ["", id] { panic("the largest copies name {named}") }
 }
 
@@ -80,7 +63,7 @@ fn upload_time(client: web.Client, text: Str) -> Duration {
 
 // Bo's two tables are alike, except that one has 100 million findings with a release of Ann's.
 fn check_upload_time(ann: web.Client, bo: web.Client, rex: web.Client) {
-  release(rex, upload(ann, header + "V,0,15,100\n".repeat(max_rows)), findings: 0)
+  release_with_reason(rex, upload(ann, header + "V,0,15,100\n".repeat(max_rows)), findings: 0)
   flagged = header + List.filled_by(max_rows, i => "A{i};V,0,15,103\n").join("")
   unflagged_time = upload_time(bo, flagged.replace("V", "U"))
   flagged_time = upload_time(bo, flagged)
@@ -94,20 +77,20 @@ fn main() {
   Members { ann, bo, rex } = admit_members()
   largest = largest_table(50)
   (first, second) = (upload(ann, largest), upload(ann, largest_table(53)))
-  release(rex, first, findings: 0)
+  release_with_reason(rex, first, findings: 0)
 
   // The release is really on the disk, and counts against the file that was waiting.
   kill(server)
   server = start("chair")
-  if ann.get("/files/{first}/download").body != largest.bytes { panic("the file has changed") }
-  release(rex, second, findings: max_rows)
+  check_download(ann, first, largest)
+  release_with_reason(rex, second, findings: max_rows)
   check_largest_copies(ann, largest, first)
 
-  release(rex, upload(ann, most_flagged_table()), findings: 45_000_000)
-  release(rex, upload(ann, widest_table()), findings: 5_000)
-  release(rex, upload(ann, most_parts_table()), findings: 20)
-  release(rex, upload(ann, every_range_table()), findings: 7_260)
-  release(rex, upload(ann, every_range_table()), findings: 3 * 7_260)
+  release_with_reason(rex, upload(ann, most_flagged_table()), findings: 45_000_000)
+  release_with_reason(rex, upload(ann, widest_table()), findings: 5_000)
+  release_with_reason(rex, upload(ann, most_parts_table()), findings: 20)
+  release_with_reason(rex, upload(ann, every_range_table()), findings: 7_260)
+  release_with_reason(rex, upload(ann, every_range_table()), findings: 3 * 7_260)
   check_upload_time(ann, bo, rex)
 
   stop(server)

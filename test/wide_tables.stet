@@ -1,10 +1,6 @@
 // Twelve wide tables with no findings are released, and then files of one row are checked.
-import json { Json }
-import web
-import ./helpers/server { Members, admit_members, header, start, stop, upload }
-
-data Summary is Json { findings: Int }
-data Review is Json { summary: Summary }
+import ./helpers/api { header, release, review, upload }
+import ./helpers/server { Members, admit_members, start, stop }
 
 // Each table's 5,000 totals have V and 30 codes of its own. Its other rows are all but inside them.
 fn wide_table(number: Int, is_varied: Bool) -> Text {
@@ -25,13 +21,6 @@ fn promptly<E>(request: fn() fails E) {
   if took > 10s { panic("the request took {took}") }
 }
 
-fn check_summary(rex: web.Client, id: Str, expected: Int) {
-  found = rex.get_json<Review>("/reviews/{id}").summary.findings
-  if found != expected { panic("there are {found} findings, and not {expected}") }
-}
-
-fn release(rex: web.Client, id: Str) { _ = rex.post("/reviews/{id}/release", :json("\{}")) }
-
 fn check_twelve(is_varied: Bool, findings: Int) {
   folder = "data{findings}"
   var server = start("chair", folder)
@@ -41,10 +30,10 @@ fn check_twelve(is_varied: Bool, findings: Int) {
   server = start("chair", folder)
 
   safe = upload(bo, "{header}V,0,,5000\n")
-  promptly(() => check_summary(rex, safe, 0))
+  promptly(() => _ = review(rex, safe, findings: 0))
   promptly(() => release(rex, safe))
   flagged = upload(bo, "{header}V,0,,8995\n")
-  promptly(() => check_summary(rex, flagged, findings))
+  promptly(() => _ = review(rex, flagged, findings))
   stop(server)
 }
 

@@ -9,10 +9,8 @@ import web
 
 data Login is Json { name: Text, password: Text }
 data Joined is Json { id: Text, token: Text }
-data Uploaded is Json { id: Text }
 
 const password = "a long password"
-pub const header = "areas,age_from,age_to,count\n"
 
 // Puts data that an earlier version saved where `start` will open it.
 pub fn unpack(saved: [(Str, [u8])]) {
@@ -74,9 +72,4 @@ pub fn with_new_server<R: Owned, E>(scene: fn(Members) -> R fails E) -> R {
   outcome = scene(admit_members())
   stop(server)
   outcome
-}
-
-pub fn upload(client: web.Client, text: Str) -> Text {
-  reply = client.post("/files", :bytes("text/csv", text.bytes))
-  json.decode<Uploaded>(reply.body).id
 }
