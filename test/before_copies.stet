@@ -2,8 +2,9 @@
 // refused it, and she uploaded the same bytes as again.csv.
 import json
 import web
-import ./helpers/api { SameAs, header, own_file, own_files, review, upload }
+import ./helpers/api { SameAs, own_file, own_files, review, upload }
 import ./helpers/server { log_in, start, stop, unpack }
+import ./helpers/tables { header }
 
 const saved = embed "before_copies/"
 

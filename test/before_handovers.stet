@@ -3,8 +3,9 @@
 // reason.
 import error
 import json { Json }
-import ./helpers/api { check_download, header, own_files }
+import ./helpers/api { check_download, own_files }
 import ./helpers/server { log_in, sign_in, start, stop, unpack }
+import ./helpers/tables { header }
 
 data Member is Json { name: Text, role: Text }
 data MemberList is Json { members: List<Member> }

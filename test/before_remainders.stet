@@ -3,8 +3,9 @@
 // reason, Q was refused and R is waiting. S1 and then S2 were released, with such a total in one
 // and its parts in the other. S2 also has a small count.
 import web
-import ./helpers/api { Review, check_download, header, own_files, review, try_release, upload }
+import ./helpers/api { Review, check_download, own_files, review, try_release, upload }
 import ./helpers/server { kill, log_in, start, stop, unpack }
+import ./helpers/tables { header }
 
 const saved = embed "before_remainders/"
 

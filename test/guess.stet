@@ -1,7 +1,8 @@
 // Ann uploads a table that's slow to check against Bo's released row just if its count is under 7.
 // What the server does next mustn't show whether it is.
-import ./helpers/api { counted_queue, header, release_with_reason, upload }
+import ./helpers/api { counted_queue, release_with_reason, upload }
 import ./helpers/server { Members, with_new_server }
+import ./helpers/tables { header }
 
 fn guess(count: Int) -> Text {
   codes = List.filled_by(30, i => "A{i.to_radix(36, 1)}")

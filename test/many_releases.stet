@@ -1,6 +1,8 @@
 // A table of wards by age band is released 100 times, and then comes with one total changed.
-import ./helpers/api { header, release, review, upload }
+import ./helpers/api { release, review, upload }
 import ./helpers/server { Members, admit_members, start, stop }
+import ./helpers/tables { header }
+import ./helpers/timing { promptly }
 
 // The 18 bands have `in_each` people, and are followed by their total.
 fn by_band(areas: Str, in_each: Int, total: Int) -> Text {
@@ -21,10 +23,7 @@ fn main() {
   for _ in 0..100 { release(rex, upload(ann, safe)) }
 
   id = upload(ann, ward_table(903))
-  started = Clock.monotonic()
-  _ = review(rex, id, findings: 201)
-  took = Clock.monotonic() - started
-  if took > 10s { panic("the first page took {took}") }
+  promptly(() => _ = review(rex, id, findings: 201))
 
   found = review(rex, id, findings: 201, limit: 1_000).findings
   counts = ["small_difference", "small_remainder"].map(kind => {

@@ -1,18 +1,9 @@
 // Rex sends the releases of large tables at once, while Bo goes on uploading.
 import tasks
 import web
-import ./helpers/api { counted_queue, header, own_file, try_post, try_release, upload }
+import ./helpers/api { counted_queue, own_file, try_post, try_release, upload }
 import ./helpers/server { Members, with_new_server }
-
-// Every age range of the area R, with 1,000 people for each year.
-fn every_range() -> Text {
-  var text: Text = header
-  for from in 0..=120 {
-    for to in from..=120 { text += "R,{from},{to},{1_000 * (to - from + 1)}\n" }
-  }
-
-  text
-}
+import ./helpers/tables { every_range_table, header }
 
 // Bo uploads one row every 50 ms until he's canceled. Even once he has 100 files waiting, each
 // upload takes its turn at the store.
@@ -92,7 +83,7 @@ fn check_not_starved(members: Members, table: Str) {
 }
 
 fn main() {
-  table = every_range()
+  table = every_range_table(years => 1_000 * years)
   check_race([table, table], ["204", "204"])
   check_race(["{table}X,0,15,250\n", "{table}X,0,16,253\n"], ["204", "409 reason_required"])
   check_race(List.filled(6, table), List.filled(6, Text("204")))

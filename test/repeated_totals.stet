@@ -1,8 +1,10 @@
 // Draws tables whose thousands of totals are for just a few groups of people. Releasing one may add
 // only about as much to the check of a one-row file as it takes to read the table.
 import random
-import ./helpers/api { header, release, review, upload }
-import ./helpers/server { Members, admit_members, start, stop }
+import ./helpers/api { release, review, upload }
+import ./helpers/server { Members, with_new_server }
+import ./helpers/tables { header }
+import ./helpers/timing { best_time_of }
 
 // Returns the table, and a row that's a part of its totals. Every count is a multiple of 20, so
 // nothing is flagged. The table's other rows are candidates, or are but for one area.
@@ -27,32 +29,20 @@ fn draw(edit rng: random.Rng, number: Int, is_by_age: Bool) -> (Text, Text) {
   (header + lines.join(""), header + part)
 }
 
-// The quickest of three tries, since a busy machine can hold up any one of them.
-fn time_of<E>(request: fn() fails E) -> Duration {
-  times = List.filled_by(3, _ => {
-    started = Clock.monotonic()
-    request()
-    Clock.monotonic() - started
-  })
-
-  times.sorted()[0]
-}
-
 fn main() {
   seed = Random.below(1 << 32)
   var rng = random.new(seed)
   for number in 0..6 {
-    server = start("chair", folder: "data{number}")
-    Members { ann, rex, .. } = admit_members()
     (table, row) = draw(edit rng, number, is_by_age: number % 2 == 1)
-    id = upload(ann, row)
-    reading = time_of(() => _ = upload(ann, table + "bad") catch _ { "" })
-    release(rex, upload(ann, table))
-    checking = time_of(() => _ = review(rex, id, findings: 0))
-    if checking > reading * 10 + 500ms {
-      panic("table {number} of seed {seed} is read in {reading}, and adds {checking} to a check")
-    }
-
-    stop(server)
+    with_new_server(members => {
+      Members { ann, rex, .. } = members
+      id = upload(ann, row)
+      reading = best_time_of(() => _ = upload(ann, table + "bad") catch _ { "" })
+      release(rex, upload(ann, table))
+      checking = best_time_of(() => _ = review(rex, id, findings: 0))
+      if checking > reading * 10 + 500ms {
+        panic("table {number} of seed {seed} is read in {reading}, and adds {checking} to a check")
+      }
+    })
   }
 }

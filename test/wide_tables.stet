@@ -1,6 +1,8 @@
 // Twelve wide tables with no findings are released, and then files of one row are checked.
-import ./helpers/api { header, release, review, upload }
+import ./helpers/api { release, review, upload }
 import ./helpers/server { Members, admit_members, start, stop }
+import ./helpers/tables { header }
+import ./helpers/timing { promptly }
 
 // Each table's 5,000 totals have V and 30 codes of its own. Its other rows are all but inside them.
 fn wide_table(number: Int, is_varied: Bool) -> Text {
@@ -12,13 +14,6 @@ fn wide_table(number: Int, is_varied: Bool) -> Text {
   })
 
   header + totals.join("") + others.join("")
-}
-
-fn promptly<E>(request: fn() fails E) {
-  started = Clock.monotonic()
-  request()
-  took = Clock.monotonic() - started
-  if took > 10s { panic("the request took {took}") }
 }
 
 fn check_twelve(is_varied: Bool, findings: Int) {

@@ -3,8 +3,6 @@ import json { Json }
 import tasks
 import web
 
-pub const header = "areas,age_from,age_to,count\n"
-
 pub data SameAs is Json { id: Text, name: Text, status: Text }
 
 // Only a researcher's reply has `reason`, and only a reviewer's has the counts.

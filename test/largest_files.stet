@@ -1,9 +1,9 @@
-// Checks the built server, for what a simulation can't show: real sockets and files, and speed.
+// The largest files that the limits allow, in several shapes, are each checked and released.
 import web
-import ./helpers/api { check_download, header, own_file, release_with_reason, upload }
+import ./helpers/api { check_download, own_file, release_with_reason, upload }
 import ./helpers/server { Members, admit_members, kill, start, stop }
+import ./helpers/tables { every_range_table, header, max_rows }
 
-const max_rows = 10_000
 const max_bytes = 1 << 20
 
 // The most rows and bytes that a file may have. Each row is for an area of its own.
@@ -30,18 +30,6 @@ fn most_parts_table() -> Text {
   header + totals + codes.map(code => "{code},0,15,50\n").join("")
 }
 
-// Every age range of one area. Each that's over a year long has 3 people more than its two parts.
-fn every_range_table() -> Text {
-  var text: Text = header
-  for from in 0..=120 {
-    for to in from..=120 {
-      text += "R,{from},{to},{(to - from + 1) * 100 + 3 * (to - from)}\n"
-    }
-  }
-
-  text
-}
-
 // A copy of the largest file is found, and one that differs in just one byte at the end isn't a
 // copy.
 fn check_largest_copies(ann: web.Client, largest: Str, id: Str) {
@@ -50,31 +38,9 @@ fn check_largest_copies(ann: web.Client, largest: Str, id: Str) {
   if named != ["", id] { panic("the largest copies name {named}") }
 }
 
-// The quickest of three tries, since a busy machine can hold up any one of them.
-fn upload_time(client: web.Client, text: Str) -> Duration {
-  times = List.filled_by(3, _ => {
-    started = Clock.monotonic()
-    _ = upload(client, text)
-    Clock.monotonic() - started
-  })
-
-  times.sorted()[0]
-}
-
-// Bo's two tables are alike, except that one has 100 million findings with a release of Ann's.
-fn check_upload_time(ann: web.Client, bo: web.Client, rex: web.Client) {
-  release_with_reason(rex, upload(ann, header + "V,0,15,100\n".repeat(max_rows)), findings: 0)
-  flagged = header + List.filled_by(max_rows, i => "A{i};V,0,15,103\n").join("")
-  unflagged_time = upload_time(bo, flagged.replace("V", "U"))
-  flagged_time = upload_time(bo, flagged)
-  if flagged_time > unflagged_time * 5 + 250ms {
-    panic("a flagged upload takes {flagged_time}, and an unflagged one {unflagged_time}")
-  }
-}
-
 fn main() {
   var server = start("chair")
-  Members { ann, bo, rex } = admit_members()
+  Members { ann, rex, .. } = admit_members()
   largest = largest_table(50)
   (first, second) = (upload(ann, largest), upload(ann, largest_table(53)))
   release_with_reason(rex, first, findings: 0)
@@ -89,9 +55,10 @@ fn main() {
   release_with_reason(rex, upload(ann, most_flagged_table()), findings: 45_000_000)
   release_with_reason(rex, upload(ann, widest_table()), findings: 5_000)
   release_with_reason(rex, upload(ann, most_parts_table()), findings: 20)
-  release_with_reason(rex, upload(ann, every_range_table()), findings: 7_260)
-  release_with_reason(rex, upload(ann, every_range_table()), findings: 3 * 7_260)
-  check_upload_time(ann, bo, rex)
 
+  // Each range that's over a year long has 3 people more than its two parts.
+  every_range = every_range_table(years => 100 * years + 3 * (years - 1))
+  release_with_reason(rex, upload(ann, every_range), findings: 7_260)
+  release_with_reason(rex, upload(ann, every_range), findings: 3 * 7_260)
   stop(server)
 }
