@@ -11,8 +11,9 @@ import server/verbs { Verbs }
 import ./count_table
 import ./paging { Paging }
 import ./roles { Researcher }
-import ./state { database, File, FileName, SameAs, State, Status }
+import ./state { database, File, SameAs, State, Status }
 import ./upload_check
+import ./wording { FileName }
 
 const max_file_bytes = 1 << 20
 

@@ -10,7 +10,8 @@ import ./evidence { FindingView }
 import ./paging { PageSize, Paging }
 import ./roles { Reviewer }
 import ./screening { Summary }
-import ./state { database, File, NewReason, SameAs, Status }
+import ./state { database, File, SameAs, Status }
+import ./wording { NewReason }
 
 pub fn add_routes(edit router: http.Router<Text>) {
   router.read("GET /reviews", list)

@@ -5,7 +5,6 @@ part access, audit, copies
 import error
 import json { Json }
 import sha256
-import unicode
 import server/saved_state { Tx }
 import server/store
 import ./count_table
@@ -17,30 +16,7 @@ import ./screening {
   Checks, Screening, Summary, Table, finding_count, is_safe, no_findings_means_safe,
   summary_stands_for_findings,
 }
-
-// A name goes into a download's header, so it's kept to characters that are safe there.
-pub type FileName = Text
-  where 1 <= it.size <= 100 and it.bytes.all(byte => name_bytes.has(byte)),
-    "must be 1 to 100 letters, digits, dots, dashes or underscores"
-
-const name_bytes = ascii_set_where(c => c is 'a'..='z' | 'A'..='Z' | '0'..='9' | '.' | '-' | '_')
-
-// A reason as it's stored. One from an earlier version may have only letters that are blank.
-pub type Reason = Text
-  where it.char_count() <= 4_000 and it.chars.any(c => unicode.is_letter(c)),
-    "must be words, of up to 4,000 characters"
-
-pub type NewReason = Reason where has_visible_letter(it), "must have a letter that shows"
-
-// Unicode's letters include the Hangul fillers, which it says to ignore, and the full and half
-// blanks of Egyptian hieroglyphs.
-fn has_visible_letter(text: Str) -> Bool {
-  text.chars.any(c => {
-    unicode.is_letter(c)
-      and not unicode.is_default_ignorable(c)
-      and c is not '\u{13441}' | '\u{13442}'
-  })
-}
+import ./wording { FileName, NewReason, StoredReason, has_visible_letter }
 
 pub type Status = waiting | released | refused
 pub type Verdict = released(findings: Size) | refused
@@ -51,7 +27,7 @@ pub data Decision {
   verdict: Verdict,
   reviewer: Text,
   decided_at: Moment,
-  reason: Reason?,
+  reason: StoredReason?,
   threshold: Threshold,
   earlier_releases: Size,
   checks: Checks = :without_remainders,
@@ -426,7 +402,7 @@ fn State.released_tables(self) -> List<Table> {
   @releases.all().values().map(release => release.rows)
 }
 
-fn State.decision(self, tx: Tx, verdict: Verdict, reason: Reason?) -> Decision {
+fn State.decision(self, tx: Tx, verdict: Verdict, reason: StoredReason?) -> Decision {
   Decision {
     verdict,
     reviewer: tx.user_id,

@@ -16,7 +16,7 @@ fn counted_earlier() -> File {
   File { ..file_of("ann"), findings_at_upload: 0, findings_alone: none }
 }
 
-fn decision_by(reviewer: Str, verdict: Verdict, reason: Reason?) -> Decision {
+fn decision_by(reviewer: Str, verdict: Verdict, reason: StoredReason?) -> Decision {
   Decision {
     verdict,
     reviewer,
@@ -35,7 +35,7 @@ fn refused_by(reviewer: Str) -> File {
   File { ..file_of("ann"), decision }
 }
 
-fn released_by(reviewer: Str, findings: Size, reason: Reason?) -> File {
+fn released_by(reviewer: Str, findings: Size, reason: StoredReason?) -> File {
   File { ..file_of("ann"), decision: decision_by(reviewer, :released(findings), reason) }
 }
 
@@ -144,7 +144,7 @@ test "only the chair sets the threshold" {
   expect not is_allowed("rex", :reviewer, state => { state.threshold = 2 })
 }
 
-fn may_release(findings: Size, reason: Reason?, listed_id: Str) -> Bool {
+fn may_release(findings: Size, reason: StoredReason?, listed_id: Str) -> Bool {
   is_allowed("rex", :reviewer, state => {
     state.files.put("f", released_by("rex", findings, reason))
     state.releases.put(2, release_of(listed_id))
@@ -157,18 +157,10 @@ test "only the release of an unflagged file needs no reason" {
 }
 
 test "a new reason has a letter that shows" {
-  blank: Reason = each("\u{3164}", "\u{115f} 12")
+  blank: StoredReason = each("\u{3164}", "\u{115f} 12")
   refused = File { ..file_of("ann"), decision: decision_by("rex", :refused, blank) }
   expect not is_allowed("rex", :reviewer, state => state.files.put("f", refused))
   expect not may_release(each(0, 1), blank, "f")
-}
-
-test "every letter of every script counts, but for six blanks, and nothing else does" {
-  blanks = [0x115f, 0x1160, 0x3164, 0xffa0, 0x13441, 0x13442]
-  for code in 0..=0x10ffff {
-    c = Char.of(u32(code)) else continue
-    expect has_visible_letter("1 {c}.") == (unicode.is_letter(c) and not blanks.has(code))
-  }
 }
 
 test "a released file becomes the next release, which is never forgotten" {
