@@ -1,6 +1,6 @@
 // The stored data, and the rules that every change to it has to follow. access.stet says who may
 // see what.
-part access, audit, copies
+part access, audit, copies, store_rules
 
 import error
 import json { Json }
@@ -101,139 +101,6 @@ pub type State {
 pub State is store.Tables
 
 pub const database = saved_state.Database<State>.new()
-
-pub State is saved_state.Stored {
-  keeps_members = true
-  keeps_jobs = true
-
-  // These are checked after every change, and proved for every route, even one that's added later.
-  fn rules(before: State, after: State, edit tx: Tx) {
-    State { threshold, files, releases } = after
-
-    is_chair = tx.role >= Role.chair.rank
-    kept_threshold =
-      tx.keeps_rule("only the chair sets the threshold", is_chair or threshold == before.threshold)
-    proved require kept_threshold
-
-    is_untouched = files.all_changes(before.files, (_, old_file, new_file) => {
-      earlier = old_file else return true
-      earlier.decision is none
-        and new_file is some(later)
-        and File { ..earlier, findings_alone: none }
-          == File { ..later, findings_alone: none, decision: none }
-        and (not earlier.is_counted() or later.findings_alone == earlier.findings_alone)
-    })
-
-    kept_is_untouched =
-      tx.keeps_rule("a file is never edited or removed, and a decision is final", is_untouched)
-    proved require kept_is_untouched
-
-    has_no_old_count = files.all_changes(before.files, (_, old_file, new_file) => {
-      old_file is not none or new_file?.findings_at_upload is none
-    })
-
-    kept_has_no_old_count = tx.keeps_rule("a new file has no findings_at_upload", has_no_old_count)
-    proved require kept_has_no_old_count
-
-    is_own = files.all_changes(before.files, (_, old_file, new_file) => {
-      old_file is not none or (new_file?.owner == tx.user_id and tx.role >= Role.researcher.rank)
-    })
-
-    kept_is_own = tx.keeps_rule("a file belongs to the researcher who uploaded it", is_own)
-    proved require kept_is_own
-
-    is_reviewed = files.all_changes(before.files, (_, _, new_file) => {
-      file = new_file else return true
-      decision = file.decision else return true
-      decision.reviewer == tx.user_id and tx.role >= Role.reviewer.rank and file.owner != tx.user_id
-    })
-
-    kept_is_reviewed =
-      tx.keeps_rule("a decision is a reviewer's, on someone else's file", is_reviewed)
-    proved require kept_is_reviewed
-
-    has_reason = files.all_changes(before.files, (_, _, new_file) => {
-      decision = new_file?.decision else return true
-      decision.verdict is :released(0) or decision.reason is not none
-    })
-
-    kept_has_reason =
-      tx.keeps_rule("only the release of an unflagged file needs no reason", has_reason)
-    proved require kept_has_reason
-
-    is_readable = files.all_changes(before.files, (_, _, new_file) => {
-      reason = new_file?.decision?.reason else return true
-      has_visible_letter(reason)
-    })
-
-    kept_is_readable = tx.keeps_rule("a new reason has a letter that shows", is_readable)
-    proved require kept_is_readable
-
-    has_basis = files.all_changes(before.files, (_, _, new_file) => {
-      decision = new_file?.decision else return true
-      decision.threshold == before.threshold and decision.earlier_releases == before.releases.size()
-    })
-
-    kept_has_basis =
-      tx.keeps_rule("a decision records the threshold and the releases of its time", has_basis)
-    proved require kept_has_basis
-
-    has_every_check = files.all_changes(before.files, (_, _, new_file) => {
-      new_file?.decision?.checks != :without_remainders
-    })
-
-    kept_has_every_check = tx.keeps_rule("a new decision is made by every check", has_every_check)
-    proved require kept_has_every_check
-
-    is_listed = files.all_changes(before.files, (id, _, new_file) => {
-      new_file?.status() != :released or releases.get(before.releases.size() + 1)?.file_id == id
-    })
-
-    kept_is_listed = tx.keeps_rule("a released file becomes the next release", is_listed)
-    proved require kept_is_listed
-
-    is_next = releases.all_changes(before.releases, (number, _, new_release) => {
-      release = new_release else return true
-      number == before.releases.size() + 1
-        and before.files.get(release.file_id)?.status() == :waiting
-        and files.get(release.file_id)?.status() == :released
-    })
-
-    kept_is_next = tx.keeps_rule("a new release is the next, and its file leaves with it", is_next)
-    proved require kept_is_next
-
-    kept_releases = tx.keeps_rule(
-      "a release is never forgotten",
-      releases.all_old_rows(before.releases, _ => false),
-    )
-    proved require kept_releases
-
-    // Checking these would mean running the checks again while other writers wait, so they're only
-    // proved. package.stet lets no route skip the proofs.
-    if not tx.skips_proof {
-      proved require releases_are_judged(before, after)
-      proved require if before.is_numbered() { is_next_state(before, after) }
-
-      // Those two are all that it takes to keep the record sound.
-      proof stays_sound(before, after)
-    }
-  }
-}
-
-// Whenever a file is released, the rows that are kept for later checks are those in its text, and
-// its verdict has the true count of their findings, by every earlier release and the threshold.
-spec fn releases_are_judged(before: State, after: State) -> Bool {
-  every id: Text {
-    if before.files.row(id)?.decision is none
-        and after.files.row(id) is some(file)
-        and file.decision?.verdict is :released(findings) {
-      after.releases.row(before.releases.size() + 1) is some(release)
-        and file.has_rows(release.rows)
-        and findings
-          == finding_count(release.rows.value, before.history(), before.threshold, :with_remainders)
-    }
-  }
-}
 
 pub fn State.set_threshold(edit self, tx: Tx, threshold: Threshold) {
   if tx.role < Role.chair.rank { fail error.forbidden() }
