@@ -8,7 +8,8 @@ import ./rows { Row, Threshold, inner_count, outer_count, is_revealing, is_small
 
 pub type Table = Frozen<List<Row>>
 
-// A file that was decided before remainders were flagged is still shown as it was then.
+// Earlier versions' data: `without_remainders` is only for a file that was decided before they were
+// flagged, which is still shown as it was then.
 pub type Checks = without_remainders | with_remainders
 
 // `releases` are the ones that the file has been checked against so far.

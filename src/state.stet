@@ -1,6 +1,6 @@
-// The stored data, and the rules that every change to it has to follow. access.stet says who may
-// see what.
-part access, audit, copies, store_rules
+// The store's tables, and the operations that change them. records.stet has what's in the tables,
+// store_rules.stet what no change may do, and access.stet who may see what.
+part access, audit, copies, records, store_rules
 
 import error
 import json { Json }
@@ -18,79 +18,6 @@ import ./screening {
 }
 import ./wording { FileName, NewReason, StoredReason, has_visible_letter }
 
-pub type Status = waiting | released | refused
-pub type Verdict = released(findings: Size) | refused
-
-// A decision records what the file was judged by, so that its evidence can be shown again later.
-// The default is for those that were saved before remainders were flagged.
-pub data Decision {
-  verdict: Verdict,
-  reviewer: Text,
-  decided_at: Moment,
-  reason: StoredReason?,
-  threshold: Threshold,
-  earlier_releases: Size,
-  checks: Checks = :without_remainders,
-}
-
-// `text` is private, so that only access.stet can hand it out. It's frozen so that looking a file
-// up doesn't copy it. `findings_alone` is none until upload_check.stet has counted them. Earlier
-// versions saved `findings_at_upload` in its place, which also covered the releases.
-pub type File {
-  pub readonly owner: Text,
-  pub readonly name: FileName,
-  pub readonly uploaded_at: Moment,
-  pub readonly findings_at_upload: Size? = none,
-  pub readonly findings_alone: Size? = none,
-  pub readonly decision: Decision? = none,
-  text: Frozen<Text>,
-}
-
-pub File is store.Row
-
-pub fn File.status(self) -> Status {
-  // The rules, the replies and their claims all call this, so it needs a claim of its own.
-  claim (result == :waiting) == (@decision is none)
-    and (result == :refused) == (@decision?.verdict is :refused)
-
-  match @decision?.verdict {
-    none => :waiting
-    some(:released(_)) => :released
-    some(:refused) => :refused
-  }
-}
-
-fn File.is_counted(self) -> Bool {
-  @findings_alone is not none or @findings_at_upload is not none
-}
-
-// Whether `rows` are what's read from the file's text.
-spec fn File.has_rows(self, rows: Table) -> Bool {
-  count_table.try_parse(@text.value) == rows.value
-}
-
-data FileIndexes {
-  owner: store.Index<Text>,
-  status: store.Index<Text>,
-  waiting_owner: store.Index<Text>,
-  digest: store.Index<Digest>,
-  owner_and_digest: store.Index<(Text, Digest)>,
-}
-
-FileIndexes is store.Indexes<Text, File> {
-  fn add_keys(edit self, _id: Text, file: File) {
-    @owner.add(file.owner)
-    @status.add(file.status().name)
-    if file.decision is none { @waiting_owner.add(file.owner) }
-    digest = digest_of(file.text)
-    @digest.add(digest)
-    @owner_and_digest.add((file.owner, digest))
-  }
-}
-
-// The rows that have left, which every later file is checked against.
-data Release { file_id: Text, rows: Table }
-
 // The tables are private, so a route reaches a file only through this module's functions.
 pub type State {
   pub readonly threshold: Threshold = 10,
@@ -107,16 +34,10 @@ pub fn State.set_threshold(edit self, tx: Tx, threshold: Threshold) {
   @threshold = threshold
 }
 
+// ## Uploads
+
 // Files are kept in memory, so one researcher mustn't be able to fill it without a reviewer's help.
 const max_waiting_files = 100
-
-// A new file, and the threshold when it came.
-pub data Upload { file_id: Text, threshold: Threshold }
-
-pub Upload is Json {
-  is_saved = true
-  removed = ["earlier_releases"]
-}
 
 // Puts a file in quarantine. `text` has to be a table that `count_table.parse` accepts.
 pub fn State.add_file(edit self, edit tx: Tx, name: FileName, text: Frozen<Text>) -> Upload {
@@ -162,6 +83,8 @@ pub fn State.record_findings(edit self, id: Str, findings: Size) {
     @files.put(id, File { ..file, findings_alone: findings })
   }
 }
+
+// ## Decisions
 
 pub fn State.refuse(edit self, tx: Tx, id: Str, reason: NewReason) {
   claim succeeds
