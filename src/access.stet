@@ -1,4 +1,5 @@
-// Who may see what. These are the only functions that hand out a file's text or its evidence.
+// Who may see what. Only these functions hand out a file's text, and checking.stet asks
+// `file_to_review` before it hands out any evidence.
 part of state
 
 // ## Researchers
@@ -99,69 +100,4 @@ pub fn State.text_to_review(self, by: Reviewer, id: Str) -> Frozen<Text> {
   }
 
   @file_to_review(by.caller.id, id).text
-}
-
-// A file and its evidence. `table_ids` has the id of the file behind each table that a finding's
-// places can name.
-pub type Review {
-  pub readonly id: Text,
-  pub readonly file: File,
-  pub readonly screening: Screening,
-  pub readonly table_ids: List<Text>,
-}
-  claim @file.has_rows(@screening.rows)
-  claim @table_ids.size == @screening.releases.size + 1 and @table_ids[0] == @id
-
-// Runs the checks afresh: as things stand if the file is waiting, and otherwise as they stood when
-// it was decided. `skip` and `limit` choose the page of findings to keep.
-pub fn State.review(self, by: Reviewer, id: Str, skip: Size = 0, limit: Size = 0) -> Review {
-  claim succeeds == (@files.row(id) is some(file) and file.owner != by.caller.id)
-  claim if succeeds {
-    result.id == id and @files.row(id) == result.file and result.file.owner != by.caller.id
-  }
-
-  // A waiting file's evidence is what `State.release` would judge it by now.
-  claim if succeeds and result.file.decision is none {
-    result.screening.threshold == @threshold
-      and result.screening.checks == :with_remainders
-      and result.screening.releases == @history()
-  }
-
-  claim if succeeds and result.file.decision is some(decision) {
-    result.screening.threshold == decision.threshold
-      and result.screening.checks == decision.checks
-      and result.screening.releases == @history()[..min(decision.earlier_releases, @history().size)]
-  }
-
-  claim if succeeds { result.table_ids[1..].is_prefix_of(@history_ids()) }
-  claim if succeeds {
-    result.screening.findings.skip == skip and result.screening.findings.limit == limit
-  }
-
-  file = @file_to_review(by.caller.id, id)
-  rows = count_table.try_parse(file.text.value) else panic("a file is read before it's saved")
-  releases = @releases.all().values()
-  earlier = releases.first_items(file.decision?.earlier_releases else releases.size)
-
-  threshold = file.decision?.threshold else @threshold
-  checks = file.decision?.checks else :with_remainders
-  var screening = Screening(Frozen.of(rows), threshold, skip, limit, checks)
-  screening.catch_up(earlier.map(release => release.rows))
-  Review { id, file, screening, table_ids: [Text(id)] + earlier.map(release => release.file_id) }
-}
-
-// Checks a waiting file against the releases that have been saved since `review` was made.
-pub fn State.caught_up(self, review: Review) -> Review {
-  claim result.id == review.id and result.file == review.file
-  claim result.screening.threshold == review.screening.threshold
-    and result.screening.checks == review.screening.checks
-  claim if @files.row(review.id)?.status() == :waiting {
-    result.screening.releases == @history() and result.table_ids[1..] == @history_ids()
-  }
-
-  if @files.get(review.id)?.status() != :waiting { return review }
-  releases = @releases.all().values()
-  var screening = copy review.screening
-  screening.catch_up(releases.map(release => release.rows))
-  Review { ..review, screening, table_ids: [review.id] + releases.map(release => release.file_id) }
 }

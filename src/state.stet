@@ -1,6 +1,7 @@
 // The store's tables, and the operations that change them. records.stet has what's in the tables,
-// store_rules.stet what no change may do, and access.stet who may see what.
-part access, audit, copies, records, store_rules
+// store_rules.stet what no change may do, and access.stet who may see what. checking.stet checks a
+// file against the releases.
+part access, audit, checking, copies, records, store_rules
 
 import error
 import json { Json }
@@ -175,21 +176,6 @@ fn evidence_changed() -> error.Error {
     "look at the evidence as it is now, and send its summary as seen",
     code: "evidence_changed",
   )
-}
-
-// The rows of each release, in the order of their numbers.
-spec fn State.history(self) -> [Table] { @releases.entries().map(entry => entry.1.rows) }
-
-// The id of the file behind each of those.
-spec fn State.history_ids(self) -> [Text] { @releases.entries().map(entry => entry.1.file_id) }
-
-fn State.released_tables(self) -> List<Table> {
-  claim result == @history()
-  claim every number: Int {
-    if @releases.row(number) is some(release) { result.has(release.rows) }
-  }
-
-  @releases.all().values().map(release => release.rows)
 }
 
 fn State.decision(self, tx: Tx, verdict: Verdict, reason: StoredReason?) -> Decision {
