@@ -10,7 +10,7 @@ import ./evidence { FindingView }
 import ./paging { PageSize, Paging }
 import ./roles { Reviewer }
 import ./screening { Summary }
-import ./state { database, File, SameAs, Status }
+import ./state { database, File, Review, SameAs, Status }
 import ./wording { NewReason }
 
 pub fn add_routes(edit router: http.Router<Text>) {
@@ -112,25 +112,47 @@ fn refuse(by: Reviewer, request: Request, id: Str, refusal: Refusal) -> Response
 // An unflagged file needs neither field. `seen` is the summary that came with the evidence.
 data Approval is Json { reason: NewReason?, seen: Summary? }
 
+fn release(by: Reviewer, request: Request, id: Str, approval: Approval) -> Response {
+  checked = database.read(request, state => state.review(by, id))
+  wait_for_turn(request, checked, kept_up => {
+    latest = check_new_releases(request, kept_up)
+    database.write(request, by.caller, (state, tx) => {
+      state.release(tx, latest, approval.reason, approval.seen)
+      http.empty(204)
+    })
+  })
+}
+
+fn check_new_releases(request: Request, review: Review) -> Review {
+  database.read(request, state => state.caught_up(review))
+}
+
+// ## Taking turns
+
 // A release holds this from its last check until it's saved, so that no other comes in between.
 pub locked port ReleaseTurn = semaphore.Semaphore
 
-// While a release waits for its turn, it keeps up with those that go first.
 const keep_up_every = 100ms
 
-fn release(by: Reviewer, request: Request, id: Str, approval: Approval) -> Response {
-  var review = database.read(request, state => state.review(by, id))
+// Calls `finish` once it's this release's turn. Until then, the review keeps up with the releases
+// that go first, so that little is left to check while the others wait for this one.
+fn wait_for_turn(
+  request: Request,
+  take review: Review,
+  finish: fn(Review) -> Response fails error.Error,
+) -> Response {
   loop {
-    return semaphore.with_permit(ReleaseTurn, keep_up_every, () => {
-      latest = database.read(request, state => state.caught_up(review))
-      database.write(request, by.caller, (state, tx) => {
-        state.release(tx, latest, approval.reason, approval.seen)
-        http.empty(204)
-      })
-    }) catch tasks.CancelReason(_) {
-      if tasks.is_canceled() { fail error.unavailable() }
-      review = database.read(request, state => state.caught_up(review))
-      continue
-    }
+    if try_in_turn(() => finish(review)) is some(response) { return response }
+    review = check_new_releases(request, review)
+  }
+}
+
+// Returns none, without calling `finish`, if the turn hasn't come within `keep_up_every`.
+fn try_in_turn(finish: fn() -> Response fails error.Error) -> Response? {
+  semaphore.with_permit(ReleaseTurn, keep_up_every, finish) catch tasks.CancelReason(_) {
+    // This usually means only that the wait has timed out. But the request's own deadline looks the
+    // same, so ask whether the request is over.
+    if tasks.is_canceled() { fail error.unavailable() }
+    return none
   }
 }
