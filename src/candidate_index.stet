@@ -1,10 +1,10 @@
 // Finds a total's candidates in one table, without trying every row. It relies on one fact: a
 // candidate's first area is one of the total's, and by age it's the total's first.
 import ./remainders {
-  Axis, Subtraction, has_fewer_areas_for_ages, goes_before, is_candidate, is_in_order, is_shortlist,
-  is_sum_of_parts, leaves_few, leaves_small_group, put_in_order,
+  Axis, has_fewer_areas_for_ages, goes_before, is_candidate, is_in_order, is_shortlist,
+  put_in_order,
 }
-import ./rows { Row, Threshold, areas_are_distinct }
+import ./rows { Row, areas_are_distinct }
 
 // Each list has positions in `rows`, in the order that candidates are gone through.
 pub type CandidateIndex { pub readonly rows: [Row], by_first_area: Map<Text, List<Size>> }
@@ -45,7 +45,7 @@ pub fn CandidateIndex.new(rows: [Row]) -> CandidateIndex {
 
 // The positions of the total's candidates, in order, with some other rows among them. Comparing
 // areas is slow, so that's left for the few rows that overlap no part.
-fn CandidateIndex.shortlist(self, total: Row, by: Axis) -> List<Size> {
+pub fn CandidateIndex.shortlist(self, total: Row, by: Axis) -> List<Size> {
   claim is_shortlist(result, total, by, @rows)
 
   if by == :age { return @by_first_area.get(total.areas[0]) else [] }
@@ -71,61 +71,4 @@ fn CandidateIndex.shortlist(self, total: Row, by: Axis) -> List<Size> {
 
   put_in_order(edit found, @rows)
   found
-}
-
-// A total's areas and its first and last ages, and the way that it's checked.
-type Cover = ([Text], Int, Int, Axis)
-
-fn cover_of(total: Row, by: Axis) -> Cover { (total.areas, total.age_from, total.age_to, by) }
-
-// Checks the totals of the table `own` with `other`. A total's parts don't depend on its count, so
-// they're found just once for all the totals that cover the same people.
-pub type TotalChecker {
-  pub readonly other: read CandidateIndex,
-  pub readonly own: read CandidateIndex,
-  sums: Map<Cover, i128?> = Map(),
-}
-  claim every total: Row {
-    every by: Axis {
-      if @sums.get(cover_of(total, by)) is some(sum) {
-        is_sum_of_parts(sum, total, by, @other.rows, @own.rows)
-      }
-    }
-  }
-
-pub fn TotalChecker.new(other: CandidateIndex, own: CandidateIndex) -> TotalChecker {
-  claim result.other.rows == other.rows and result.own.rows == own.rows
-
-  TotalChecker { other, own }
-}
-
-pub fn TotalChecker.has_small_remainder(
-  edit self,
-  total: Row,
-  by: Axis,
-  threshold: Threshold,
-) -> Bool {
-  from total
-  claim result == leaves_small_group(total, by, @other.rows, @own.rows, threshold)
-  claim @other.rows == old @other.rows and @own.rows == old @own.rows
-
-  shortlist = @other.shortlist(total, by)
-  if shortlist.is_empty() { return false }
-
-  // Comparing areas is what's slow, so a total with just one isn't worth remembering.
-  is_wide = total.areas.size > 1
-  if is_wide and @sums.get(cover_of(total, by)) is some(sum) {
-    return leaves_few(total, sum, threshold)
-  }
-
-  var subtraction = Subtraction(total, by)
-  _ = subtraction.take_parts(@other.rows, shortlist)
-  if subtraction.people >= total.count { return false }
-  if subtraction.part_count > 0 {
-    _ = subtraction.take_parts(@own.rows, @own.shortlist(total, by))
-  }
-
-  sum = subtraction.sum()
-  if is_wide { @sums[cover_of(total, by)] = sum }
-  leaves_few(total, sum, threshold)
 }

@@ -2,7 +2,7 @@
 // and then from the total's `own`. To check a file alone, pass it as both.
 part remainder_lemmas
 
-import ./rows { Row, Threshold, is_nested, is_small_group, oldest_age }
+import ./rows { Row, is_nested, is_small_group, oldest_age }
 
 // The two ways in which a total is checked.
 pub type Axis = age | area
@@ -99,13 +99,6 @@ pub spec fn leaves_small_group(
     and is_small_group(total.count - parts.sum(row => row.count), threshold)
 }
 
-// `sum` is none if the total's parts don't make a remainder, whatever its count is.
-pub spec fn is_sum_of_parts(sum: i128?, total: Row, by: Axis, other: [Row], own: [Row]) -> Bool {
-  parts = parts_of(total, by, other, own)
-  (sum is not none) == (parts.size >= 2 and parts_from(total, by, other, []).size >= 1)
-    and if sum is some(people) { people == parts.sum(row => row.count) }
-}
-
 // ## Candidates
 
 pub inline fn has_candidate(total: Row, by: Axis, row: Row) -> Bool {
@@ -150,7 +143,8 @@ pub proof fn shortlist_has_candidates(positions: [Size], total: Row, by: Axis, r
   )
 }
 
-// Tries every row.
+// Tries every row. `remainder_of` has just one total, for which that's quicker than sorting a whole
+// table into a CandidateIndex, as the checks do for their thousands.
 fn candidates_in(rows: [Row], total: Row, by: Axis) -> List<Size> {
   claim is_shortlist(result, total, by, rows)
 
@@ -276,15 +270,6 @@ fn Subtraction.add(edit self, row: Row) {
   @part_count += 1
   @people += row.count
   @parts = proof_only(@parts + [row])
-}
-
-// The parts' sum, or none if there are too few of them for a remainder.
-pub fn Subtraction.sum(self) -> i128? {
-  if @part_count >= 2 { @people } else { none }
-}
-
-pub fn leaves_few(total: Row, sum: i128?, threshold: Threshold) -> Bool {
-  sum is some(people) and 0 < total.count - people < threshold
 }
 
 // ## The whole of a remainder

@@ -1,7 +1,8 @@
 import ./count_table
 import ./samples { Sample, family_of, model_left, model_parts }
 
-fn table_of(lines: Str) -> List<Row> {
+// ` / ` stands between the rows.
+pub fn table_of(lines: Str) -> List<Row> {
   count_table.parse("areas,age_from,age_to,count\n{lines.replace(" / ", "\n")}")
 }
 
@@ -10,13 +11,6 @@ fn part_lines(lines: Str, by: Axis) -> List<Size> {
   rows = table_of(lines)
   remainder = remainder_of(rows[0], by, rows, rows)
   (remainder.other_parts + remainder.own_parts).map(at => rows[at].line)
-}
-
-fn is_flagged(lines: Str) -> Bool {
-  rows = table_of(lines)
-  var subtraction = Subtraction(rows[0], :age)
-  _ = subtraction.take_parts(rows, candidates_in(rows, rows[0], :age))
-  leaves_few(rows[0], subtraction.sum(), 10)
 }
 
 fn left_by(lines: Str, by: Axis) -> Left {
@@ -37,18 +31,6 @@ test "by area, a candidate has the same range, just some of the areas and someon
 test "parts are taken from the largest down, with ties in line order, unless they overlap" {
   expect part_lines("A,0,,99 / A,0,9,5 / A,10,20,7 / A,20,30,7 / A,21,,6", :age) == [4, 6, 3]
   expect part_lines("A;B;C;D,0,,99 / D,0,,5 / A;C,0,,7 / B;C,0,,7 / B,0,,6", :area) == [4, 6, 3]
-}
-
-test "a remainder is small from 1 to just under the threshold, and takes two parts" {
-  expect is_flagged("A,0,,{each(501, 509)} / A,0,49,300 / A,50,{each("94", "")},200")
-  expect not is_flagged("A,0,,{each(0, 499, 500, 510)} / A,0,49,300 / A,50,94,200")
-  expect not is_flagged("A,0,,503 / A,0,49,500")
-}
-
-test "the largest counts don't overflow" {
-  most = Int.max_value()
-  expect is_flagged("A,0,,{most} / A,0,49,{most - 4} / A,50,94,1")
-  expect not is_flagged("A,0,,1 / A,0,49,{most} / A,50,94,{most}")
 }
 
 test "what's left is in order, in runs that are as long as possible" {

@@ -1,10 +1,11 @@
 // Checks one file: its own rows, and then those against each release in turn.
 import json { Json }
-import ./candidate_index { CandidateIndex, TotalChecker }
+import ./candidate_index { CandidateIndex }
 import ./findings { Finding, Findings, Place }
 import ./remainders { leaves_small_group }
 import ./row_index { RowIndex }
 import ./rows { Row, Threshold, inner_count, outer_count, is_revealing, is_small_group }
+import ./total_checker { TotalChecker }
 
 pub type Table = Frozen<List<Row>>
 

@@ -1,3 +1,4 @@
+import ./remainders { table_of }
 import ./rows { Age, Count }
 import ./samples { Sample, family_of, model_remainder }
 
@@ -17,6 +18,27 @@ test "it finds the remainders that a model of people does, with another file or 
         == (model_remainder(total, by, [(0, own)], 4) is not none)
     }
   }
+}
+
+// Whether the first row has a small remainder by age. It's tried with A as one area and as two,
+// since only the second is remembered.
+fn is_flagged(lines: Str) -> Bool {
+  rows = table_of(lines.replace("A", each("A", "A;B")))
+  index = CandidateIndex(rows)
+  var checker = TotalChecker(index, index)
+  checker.has_small_remainder(rows[0], :age, 10)
+}
+
+test "a remainder is small from 1 to just under the threshold, and takes two parts" {
+  expect is_flagged("A,0,,{each(501, 509)} / A,0,49,300 / A,50,{each("94", "")},200")
+  expect not is_flagged("A,0,,{each(0, 499, 500, 510)} / A,0,49,300 / A,50,94,200")
+  expect not is_flagged("A,0,,503 / A,0,49,500")
+}
+
+test "the largest counts don't overflow" {
+  most = Int.max_value()
+  expect is_flagged("A,0,,{most} / A,0,49,{most - 4} / A,50,94,1")
+  expect not is_flagged("A,0,,1 / A,0,49,{most} / A,50,94,{most}")
 }
 
 fn row(age_from: Age, age_to: Age, count: Count) -> Row {
