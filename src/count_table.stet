@@ -9,8 +9,8 @@ import ./rows { Age, Count, Row, oldest_age }
 pub const max_rows = 10_000
 
 const columns: List<Text> = ["areas", "age_from", "age_to", "count"]
-const max_area_bytes = 64
-const area_bytes = ascii_set_where(c => c is 'A'..='Z' | '0'..='9' | '-' | '_')
+const max_code_size = 64
+const code_bytes = ascii_set_where(c => c is 'A'..='Z' | '0'..='9' | '-' | '_')
 
 // Fails with 400 and the line at fault. The message is logged, so it never quotes the file.
 pub fn parse(text: Str) -> List<Row> {
@@ -62,7 +62,7 @@ fn parse_row(cells: [Text], line: Size) -> Row {
     cells else fail bad_table(line, "a row must have 4 cells")
   areas = parse_areas(areas_cell) else fail bad_table(
     line,
-    "areas must be codes of 1 to {max_area_bytes} letters, digits, - or _, with ; between them",
+    "areas must be codes of 1 to {max_code_size} letters, digits, - or _, with ; between them",
   )
 
   age_from = parse_age(from_cell) else fail bad_table(line, "age_from must be 0 to {oldest_age}")
@@ -95,7 +95,7 @@ fn parse_areas(cell: Str) -> List<Text>? {
 }
 
 fn is_area_code(code: Str) -> Bool {
-  1 <= code.size <= max_area_bytes and code.bytes.all(byte => area_bytes.has(byte))
+  1 <= code.size <= max_code_size and code.bytes.all(byte => code_bytes.has(byte))
 }
 
 fn parse_age(cell: Str) -> Age? {

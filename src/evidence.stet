@@ -6,10 +6,10 @@ import ./rows { Row }
 import ./screening { row_in, rows_in }
 import ./state { Review }
 
-// A row can have a whole file's worth of areas, so a page also ends once it shows this much of
-// them. A remainder can have thousands of parts with short codes, so each counts for about as much
+// A row can have a whole file's worth of areas, so a page also ends once its findings take up this
+// much. A remainder can have thousands of parts with short codes, so each counts for about as much
 // more as the rest of its row takes up.
-const max_area_bytes = 2 << 20
+const max_page_bytes = 2 << 20
 const bytes_per_part = 100
 
 pub data RowView {
@@ -142,9 +142,9 @@ pub fn page_of(review: Review) -> (List<FindingView>, Int?) {
   for done, finding in found.page {
     invariant views.size == done and (done > 0 or shown_bytes == 0)
 
-    if shown_bytes >= max_area_bytes { break }
+    if shown_bytes >= max_page_bytes { break }
     view = finding_view(review, finding)
-    shown_bytes += view.area_bytes()
+    shown_bytes += view.page_bytes()
     views.push(view)
   }
 
@@ -193,7 +193,8 @@ fn row_view(review: Review, place: Place) -> RowView {
   RowView { file: review.table_ids[place.table], line, areas, age_from, age_to, count }
 }
 
-fn FindingView.area_bytes(self) -> Int {
+// How much of a page it takes up: its areas' codes, and `bytes_per_part` for each part.
+fn FindingView.page_bytes(self) -> Int {
   match self {
     :small_count(small) => small.row.area_bytes()
     :small_difference(pair) => pair.outer.area_bytes() + pair.inner.area_bytes()

@@ -12,7 +12,7 @@ import ./count_table
 import ./paging { Paging }
 import ./roles { Researcher }
 import ./state { database, File, SameAs, State, Status }
-import ./upload_check
+import ./upload_count
 import ./wording { FileName }
 
 const max_file_bytes = 1 << 20
@@ -67,7 +67,7 @@ fn upload(by: Researcher, request: Request, named: Named, body: http.Body) -> Re
   _ = on_this_core(() => count_table.parse(text).size)  // This refuses a bad table.
   database.write(request, by.caller, (state, tx) => {
     added = state.add_file(edit tx, named.name, Frozen.of(text))
-    upload_check.schedule(edit tx, added)
+    upload_count.schedule(edit tx, added)
     Created(show_reply(state, by, added.file_id)).respond()
   })
 }

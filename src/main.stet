@@ -17,13 +17,13 @@ import ./reviews { ReleaseTurn }
 import ./roles { Role }
 import ./screening { Screening }
 import ./state { database }
-import ./upload_check
+import ./upload_count
 
 // How long the checks take shows what they found, so only a reviewer's request may wait for them.
 claim never uses Screening.new except [
   reviews.show,
   reviews.release,
-  upload_check.run_in_background,
+  upload_count.run_in_background,
 ]
 
 // A researcher can also time the work that follows their request. This is the only way to check a
@@ -32,7 +32,7 @@ claim never uses Screening.catch_up except [reviews.show, reviews.release]
 
 // Every writer waits for a change to the store, so a check runs only in a read or in the count's
 // job, neither of which can be part of one.
-claim before Screening.new(_) inside saved_state.Database.read, upload_check.count { true }
+claim before Screening.new(_) inside saved_state.Database.read, upload_count.count { true }
 claim before Screening.catch_up(_) inside saved_state.Database.read { true }
 
 // A role changes only by the chair's request, or by a handover.
@@ -46,7 +46,7 @@ fn add_routes(edit router: http.Router<Text>) {
   board.add_routes(edit router)
   files.add_routes(edit router)
   reviews.add_routes(edit router)
-  upload_check.run_in_background(edit router)
+  upload_count.run_in_background(edit router)
   router.health("/healthz", () => true)
 }
 

@@ -18,7 +18,7 @@ pub data Decision {
 }
 
 // `text` is private, so that only access.stet can hand it out. It's frozen so that looking a file
-// up doesn't copy it. `findings_alone` is none until upload_check.stet has counted them.
+// up doesn't copy it. `findings_alone` is none until upload_count.stet has counted them.
 pub type File {
   pub readonly owner: Text,
   pub readonly name: FileName,

@@ -3,8 +3,8 @@ import json { Json }
 import server/http
 import server/verbs
 
-// Anyone can join, but is an applicant, who may do nothing, until the board's chair admits them.
-// A member's account stores the rank.
+// Anyone can join, but is an applicant until the board's chair admits them, and may only log out or
+// change their password. A member's account stores the rank.
 pub table Role | rank: Int {
   applicant    | 0
   researcher   | 1

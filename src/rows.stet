@@ -1,4 +1,5 @@
-// A row of a count table, and the two ways in which rows expose a small group.
+// A row of a count table, and how one row or a pair exposes a small group. remainders.stet has the
+// third way, by a total and its parts.
 
 // As in a census, the last age stands for everyone who is that old or older.
 pub const oldest_age = 120

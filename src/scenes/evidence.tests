@@ -37,7 +37,7 @@ test "the evidence comes a page at a time, and follows the threshold" {
   })
 }
 
-test "an upload is checked against released files, and not against refused ones" {
+test "a file's evidence covers the released files, and not the refused ones" {
   with_server(() => {
     (ann, rex) = (researcher("ann"), reviewer("rex"))
     expect refuse(rex, submit(ann, "A,0,15,50")).status() == 204

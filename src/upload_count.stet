@@ -12,11 +12,11 @@ import ./state { database, State, Upload }
 data Uploads {}
 
 Uploads is jobs.Queue {
-  name = "uploads"
+  name = "uploads"  // Jobs are saved under this name.
   Value = Upload
 }
 
-// Researchers take turns, so one's slow files don't hold up another's. A check gets as long as a
+// Researchers take turns, so one's slow files don't hold up another's. A count gets as long as a
 // reviewer's request does, and one that's too slow for that will be too slow again. The limit
 // is a time, since a number of tries would count those that a restart cuts short.
 const options = jobs.Options {
@@ -36,7 +36,7 @@ pub fn run_in_background(edit router: http.Router<Text>) {
 fn count(job: jobs.Job<Upload>) -> Size? {
   state = database.state()
   cores.compute(() => state.count_findings(job.value))
-    else fail error.other("the check was stopped")
+    else fail error.other("the count was stopped")
 }
 
 fn save(edit state: State, edit _tx: Tx, upload: Upload, findings: Size?) {
