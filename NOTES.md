@@ -29,7 +29,6 @@
 - Accounts are never deleted, and nobody can reset a forgotten password.
 - Only `POST /join` keeps names to ASCII. `CHAIR_NAME` and a name from an earlier version may be in
   any script, and joining under one of those gets 409 `taken`.
-- Data from an earlier version may have several chairs, who all stay until the next handover.
 
 ### Uploads
 - An area's code is 1 to 64 letters, digits, `-` or `_`. Case, order, repeats and spaces around a
