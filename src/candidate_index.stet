@@ -44,8 +44,9 @@ pub fn CandidateIndex.new(rows: [Row]) -> CandidateIndex {
 }
 
 // The positions of the total's candidates, in order, with some other rows among them. Comparing
-// areas is slow, so that's left for the few rows that overlap no part.
-pub fn CandidateIndex.shortlist(self, total: Row, by: Axis) -> List<Size> {
+// areas is slow, so that's left for the few rows that overlap no part. It's inline so that the
+// list by age isn't copied for every total.
+pub inline fn CandidateIndex.shortlist(self, total: Row, by: Axis) -> List<Size> {
   claim is_shortlist(result, total, by, @rows)
 
   if by == :age { return @by_first_area.get(total.areas[0]) else [] }

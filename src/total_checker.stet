@@ -84,7 +84,7 @@ fn TotalChecker.recall_or_add_up(edit self, total: Row, by: Axis, shortlist: [Si
 }
 
 // `shortlist` is the total's in `other`.
-fn TotalChecker.add_up(self, total: Row, by: Axis, shortlist: [Size]) -> PartSum {
+inline fn TotalChecker.add_up(self, total: Row, by: Axis, shortlist: [Size]) -> PartSum {
   proved require is_shortlist(shortlist, total, by, @other.rows)
   claim is_part_sum(result, total, by, @other.rows, @own.rows)
 
